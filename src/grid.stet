@@ -1,0 +1,27 @@
+// The squares of the park, and how they lie beside each other.
+
+pub const width = 26
+pub const height = 14
+pub const area = width * height
+
+// Squares are numbered in reading order, from a1 in the north-west corner.
+pub type Square = Int where 0 <= it < area
+
+pub fn column_of(square: Square) -> Int { square % width }
+pub fn row_of(square: Square) -> Int { square / width }
+
+pub fn square_at(column: Int, row: Int) -> Square? {
+  if 0 <= column < width and 0 <= row < height { row * width + column } else { none }
+}
+
+pub fn column_letter(column: Int) -> Char { Char(u8('a') + u8(column)) }
+
+pub fn name_of(square: Square) -> Text { "{column_letter(column_of(square))}{row_of(square) + 1}" }
+
+// Reads a name such as "f7".
+pub fn parse_square(name: Str) -> Square? {
+  letter = try name.get(0)
+  if letter is not 'a'..='z' { return none }
+  number = try Size.of(try name[1..].parse_digits(10))
+  square_at(Int(letter) - Int(u8('a')), number - 1)
+}
