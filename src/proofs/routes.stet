@@ -1,0 +1,81 @@
+// What the search for a route keeps true, and why that makes its route the easiest.
+part of routes
+
+// Following a signpost is a legal step, and takes no more effort than the signpost says.
+spec fn lead_to(open: Open, efforts: Efforts, signposts: Signposts, goal: Square) -> Bool {
+  signposts[goal] is some(last) and last.effort_left == 0 and every square in 0..grid.area {
+    if signposts[square] is some(post) {
+      post.effort_left >= 0
+        and (square == goal or is_honest(open, efforts, signposts, square, post))
+    }
+  }
+}
+
+spec fn is_honest(
+  open: Open,
+  efforts: Efforts,
+  signposts: Signposts,
+  square: Square,
+  post: Signpost,
+) -> Bool {
+  can_step(open, square, post.next)
+    and signposts[post.next] is some(onward)
+    and step_effort(efforts, square, post.next) + onward.effort_left <= post.effort_left
+}
+
+// Going by way of `via` is no easier than what the signpost at `from` says.
+spec fn has_no_shortcut(
+  open: Open,
+  efforts: Efforts,
+  signposts: Signposts,
+  from: Square,
+  via: Square,
+) -> Bool {
+  if can_step(open, from, via) and signposts[via] is some(onward) {
+    signposts[from] is some(post)
+      and post.effort_left <= step_effort(efforts, from, via) + onward.effort_left
+  } else {
+    true
+  }
+}
+
+spec fn is_settled(open: Open, efforts: Efforts, signposts: Signposts, via: Square) -> Bool {
+  every from in 0..grid.area { has_no_shortcut(open, efforts, signposts, from, via) }
+}
+
+spec fn is_waiting(signposts: Signposts, leads: [Lead], square: Square) -> Bool {
+  signposts[square] is some(post) and any lead in leads {
+    lead.square == square and lead.effort_left == post.effort_left
+  }
+}
+
+// The square's signpost now points at the lead, which is easier than any way that it had before.
+spec fn is_improved(
+  open: Open,
+  efforts: Efforts,
+  before: Signposts,
+  after: Signposts,
+  square: Square,
+  lead: Lead,
+) -> Bool {
+  can_step(open, square, lead.square)
+    and after[square] is some(post)
+    and post.next == lead.square
+    and post.effort_left == lead.effort_left + step_effort(efforts, square, lead.square)
+    and (before[square] is not some(earlier) or post.effort_left < earlier.effort_left)
+}
+
+// Once every square is settled, no route can beat the signposts.
+proof fn no_route_is_easier(open: Open, efforts: Efforts, signposts: Signposts, route: [Square]) {
+  require every square in 0..grid.area { is_settled(open, efforts, signposts, square) }
+  require route.size > 0, every i in 1..route.size { can_step(open, route[i - 1], route[i]) }
+  claim if signposts[route[route.size - 1]] is some(last) {
+    signposts[route[0]] is some(first)
+      and first.effort_left <= effort_of(efforts, route) + last.effort_left
+  }
+
+  if route.size > 1 {
+    no_route_is_easier(open, efforts, signposts, route[..route.size - 1])
+    prove has_no_shortcut(open, efforts, signposts, route[route.size - 2], route[route.size - 1])
+  }
+}
