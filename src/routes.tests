@@ -1,6 +1,5 @@
 import random
-
-fn at(name: Str) -> Square { grid.parse_square(name) else panic("not a square") }
+import ./helpers { at }
 
 fn closed_at(names: Str) -> Open {
   var open: Open = [true; grid.area]

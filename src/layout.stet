@@ -1,0 +1,49 @@
+// A layout of the park that the public can get around. There's no way to make any other kind.
+import arrays
+import ./grid { Square }
+import ./plan { Feature, Features, Place }
+import ./routes { Efforts, Open }
+
+pub type Layout { pub readonly features: Features }
+  claim is_connected(@features)
+
+// Every gate and landmark can be reached from every other.
+pub spec fn is_connected(features: Features) -> Bool {
+  every from in Place.all {
+    every to in Place.all {
+      routes.can_reach(open_squares(features), from.square(), to.square())
+    }
+  }
+}
+
+// People will climb over a bench or trample a flower bed if they have to.
+pub table is_open(feature: Feature) -> Bool {
+  :lawn or :paving or :bench or :bed or :place(_) => true
+  :hedge or :tree or :pond                        => false
+}
+
+pub fn open_squares(features: Features) -> Open { arrays.map(features, is_open) }
+
+pub data CutOff { from: Place, to: Place }
+
+const level: Efforts = [1; grid.area]
+
+pub fn Layout.of(features: Features) -> Layout {
+  claim succeeds == is_connected(features)
+  claim if succeeds { result.features == features }
+
+  open = open_squares(features)
+  for from in Place.all {
+    for to in Place.all {
+      if routes.easiest_route(open, level, from.square(), to.square()) is none {
+        fail CutOff { from, to }
+      }
+    }
+  }
+
+  Layout { features }
+}
+
+pub fn Layout.original() -> Layout {
+  Layout.of(plan.original) catch _ { panic("the park as it's drawn is connected") }
+}
