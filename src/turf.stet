@@ -1,0 +1,73 @@
+// How worn the ground is, and what that makes it like underfoot.
+import ./calendar { Month, Wetness }
+import ./grid { Square }
+import ./plan { Feature, Features }
+
+const max_wear = 1000
+pub type Wear = Int where 0 <= it <= max_wear
+
+// Wear belongs to the ground, and not to what's on it, so covering a patch up doesn't mend it.
+pub type Turf { pub readonly wear: [Wear; grid.area] }
+
+pub fn Turf.new() -> Turf {
+  claim every wear in result.wear { wear == 0 }
+
+  Turf { wear: [0; grid.area] }
+}
+
+pub type Surface = grass | flattened | thin | bare | mud | paving | flowers | bench | obstacle
+
+table lawn_surface(wear: Wear, wetness: Wetness) -> Surface {
+  0..=99    | _       => :grass
+  100..=299 | _       => :flattened
+  300..=599 | :soaked => :mud
+  300..=599 | _       => :thin
+  _         | :dry    => :bare
+  _         | _       => :mud
+}
+
+pub fn surface_of(feature: Feature, wear: Wear, wetness: Wetness) -> Surface {
+  // Mud takes both feet and rain.
+  claim if result == :mud { wear > 0 and wetness != :dry }
+
+  lawn = lawn_surface(wear, wetness)
+  match feature {
+    :lawn => lawn
+    :bed => if lawn is :grass | :flattened { :flowers } else { lawn }
+    :paving | :place(_) => :paving
+    :bench => :bench
+    :hedge | :tree | :pond => :obstacle
+  }
+}
+
+table wear_from_a_step(feature: Feature, wetness: Wetness) -> Size {
+  :lawn | :dry    => 3
+  :lawn | :damp   => 4
+  :lawn | :soaked => 6
+  :bed  | _       => 15
+  _     | _       => 0
+}
+
+pub fn Turf.tread(edit self, route: [Square], features: Features, wetness: Wetness) {
+  claim every square in 0..grid.area {
+    if not route.has(square) { @wear[square] == (old @wear)[square] }
+  }
+
+  // A step on lawn always tells, until there's nothing left to wear.
+  claim every square in route {
+    if features[square] == :lawn { @wear[square] >= min((old @wear)[square] + 1, max_wear) }
+  }
+
+  for square in route {
+    @wear[square] = min(@wear[square] + wear_from_a_step(features[square], wetness), max_wear)
+  }
+}
+
+// A day's growth. Nothing grows under a slab or a bench.
+pub fn Turf.regrow(edit self, features: Features, month: Month) {
+  claim every square in 0..grid.area { @wear[square] <= (old @wear)[square] }
+
+  for square, feature in features {
+    if feature is not :paving | :bench { @wear[square] = max(@wear[square] - month.growth, 0) }
+  }
+}
