@@ -2,7 +2,7 @@
 import arrays
 import ./grid { Square }
 import ./plan { Feature, Features, Place }
-import ./routes { Efforts, Open }
+import ./routes { Open }
 
 pub type Layout { pub readonly features: Features }
   claim is_connected(@features)
@@ -26,8 +26,6 @@ pub fn open_squares(features: Features) -> Open { arrays.map(features, is_open) 
 
 pub data CutOff { from: Place, to: Place }
 
-const level: Efforts = [1; grid.area]
-
 pub fn Layout.of(features: Features) -> Layout {
   claim succeeds == is_connected(features)
   claim if succeeds { result.features == features }
@@ -35,7 +33,7 @@ pub fn Layout.of(features: Features) -> Layout {
   open = open_squares(features)
   for from in Place.all {
     for to in Place.all {
-      if routes.easiest_route(open, level, from.square(), to.square()) is none {
+      if routes.easiest_route(open, routes.level, from.square(), to.square()) is none {
         fail CutOff { from, to }
       }
     }
@@ -46,4 +44,15 @@ pub fn Layout.of(features: Features) -> Layout {
 
 pub fn Layout.original() -> Layout {
   Layout.of(plan.original) catch _ { panic("the park as it's drawn is connected") }
+}
+
+// The squares with this feature that the public can get to.
+pub fn Layout.reachable(self, feature: Feature) -> List<Square> {
+  is_reached = routes.squares_reaching(open_squares(@features), Place.fountain.square())
+  var found = List<Square>()
+  for square in 0..grid.area {
+    if is_reached[square] and @features[square] == feature { found.push(square) }
+  }
+
+  found
 }

@@ -1,4 +1,4 @@
-import ./helpers { park_with }
+import ./helpers { park_with, squares }
 
 test "a gate can't be hedged in, even by hedges that only meet at their corners" {
   expect Layout.of(park_with(:hedge, "d1 e2 f1")) fails CutOff { from: :school, .. }
@@ -22,5 +22,8 @@ test "hedges and the pond together can be a wall" {
 test "flower beds aren't a wall" { expect Layout.of(park_with(:bed, "d1 e2 f1")) succeeds }
 
 test "a corner of the lawn may be hedged off" {
-  expect Layout.of(park_with(:hedge, "c1 b2")) succeeds
+  layout = Layout.of(park_with(:hedge, "c2 b3 a4"))
+  lost =
+    Layout.original().reachable(:lawn).filter(square => not layout.reachable(:lawn).has(square))
+  expect lost == squares("b2 c2 a3 b3 a4")
 }

@@ -1,4 +1,5 @@
 // Finds the easiest route between two squares.
+import arrays
 import ./grid { Square, column_of, row_of }
 
 part proofs/routes
@@ -87,6 +88,13 @@ pub fn easiest_route(open: Open, efforts: Efforts, from: Square, to: Square) -> 
   }
 
   route
+}
+
+pub const level: Efforts = [1; grid.area]
+
+// For each square, whether there's any way from it to the goal.
+pub fn squares_reaching(open: Open, goal: Square) -> [Bool; grid.area] {
+  arrays.map(signposts_to(open, level, goal), signpost => signpost is not none)
 }
 
 // Which way to go from a square, and how hard the rest of the way is.

@@ -1,0 +1,41 @@
+import arrays
+import ./helpers { at, park_with, squares }
+
+const fine = Weather { is_raining: false, wetness: :dry }
+
+fn outings(errands: [Errand], layout: Layout, weather: Weather, seed: u32) -> List<Outing> {
+  var rng = random.new(seed)
+  outings_of_day(errands, layout, weather, false, edit rng)
+}
+
+fn seats(layout: Layout, weather: Weather, seed: u32) -> List<Square> {
+  outings([lunch(:market, 30, 0)], layout, weather, seed).filter_map(outing => outing.seat)
+}
+
+test "each bench seats one, and the rest sit on the lawn" (seed: u32) {
+  layout = Layout.of(park_with(:bench, "c3 p12"))
+  taken = seats(layout, fine, seed)
+  expect taken[..2].sorted() == squares("c3 p12")
+  expect taken[2..].all(seat => layout.features[seat] == :lawn)
+}
+
+test "nobody makes for a bench or lawn that's hedged off" (seed: u32) {
+  var features = park_with(:hedge, "c2 b3 a4")
+  features[at("b2")] = :bench
+  expect seats(Layout.of(features), fine, seed).all(seat => not squares("b2 a3").has(seat))
+}
+
+test "with nowhere else to sit, people sit by the fountain" {
+  paved = arrays.map(plan.original, feature => if feature == :lawn { :paving } else { feature })
+  expect seats(Layout.of(paved), fine, 1).all(seat => seat == Place.fountain.square())
+}
+
+test "nobody eats out on wet ground" {
+  expect seats(Layout.original(), Weather { is_raining: false, wetness: :damp }, 1).is_empty()
+}
+
+test "the same people come, however the park is laid out" (seed: u32, weather: Weather) {
+  before = outings(everyday, Layout.original(), weather, seed)
+  after = outings(everyday, Layout.of(park_with(:bench, "c3 p12")), weather, seed)
+  expect before.map(outing => outing.visitor) == after.map(outing => outing.visitor)
+}
