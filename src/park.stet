@@ -1,0 +1,84 @@
+// The park from day to day. This is the only code that changes its turf.
+import arrays
+import ./calendar { Month, Weather, Wetness }
+import ./errands { Outing }
+import ./grid { Square }
+import ./layout { Layout }
+import ./turf { Turf }
+import ./visitors { Ground, Leg }
+
+pub data Visit { outing: Outing, legs: List<Leg> }
+
+pub fn Visit.crosses(self, square: Square) -> Bool { @legs.any(leg => leg.has(square)) }
+
+// `ground` is the park as it was that morning.
+pub data Day { weather: Weather, ground: Ground, visits: List<Visit> }
+
+pub spec fn Day.saw_feet_on(self, square: Square) -> Bool {
+  any visit in @visits {
+    any leg in visit.legs { leg.has(square) }
+  }
+}
+
+pub spec fn Day.has_only_easiest_routes(self) -> Bool {
+  every visit in @visits {
+    visit.outing.visitor.takes_easiest(@ground, visit.outing.stops, visit.legs)
+  }
+}
+
+pub type Park { pub layout: Layout, pub readonly turf: Turf, pub readonly diary: List<Day> }
+  // Wear appears only where someone actually walked.
+  claim every square in 0..grid.area {
+    if @turf.wear[square] > 0 {
+      any day in @diary { day.saw_feet_on(square) }
+    }
+  }
+  // Each visitor took the easiest route by their own preferences, given the ground that day.
+  claim every day in @diary { day.has_only_easiest_routes() }
+
+pub fn Park.new() -> Park { Park { layout: Layout.original(), turf: Turf(), diary: [] } }
+
+pub fn Park.ground(self, wetness: Wetness) -> Ground {
+  claim every square in 0..grid.area {
+    result.open[square] == layout.is_open(@layout.features[square])
+      and result.surfaces[square]
+        == turf.surface_of(@layout.features[square], @turf.wear[square], wetness)
+  }
+
+  Ground {
+    open: layout.open_squares(@layout.features),
+    surfaces: arrays.filled_by(
+      square => turf.surface_of(@layout.features[square], @turf.wear[square], wetness)
+    ),
+  }
+}
+
+// Everyone finds the ground as it was in the morning, so the order that they come in doesn't
+// matter.
+pub fn Park.pass_day(edit self, month: Month, weather: Weather, outings: [Outing]) {
+  claim @layout == old @layout
+  claim @diary.size == old @diary.size + 1 and (old @diary).is_prefix_of(@diary)
+  claim @diary.last() is some(today)
+    and today.ground == (old self).ground(weather.wetness)
+    and today.visits.map(visit => visit.outing) == outings
+    and every square in 0..grid.area {
+      if @turf.wear[square] > (old @turf).wear[square] { today.saw_feet_on(square) }
+    }
+
+  ground = @ground(weather.wetness)
+  visits = outings.map(outing => Visit { outing, legs: outing.visitor.walk(ground, outing.stops) })
+  today = Day { weather, ground, visits }
+  @turf.regrow(@layout.features, month)
+  tread_routes(edit @turf, @layout, today)
+  @diary.push(today)
+}
+
+fn tread_routes(edit worn: Turf, laid_out: Layout, day: Day) {
+  claim every square in 0..grid.area {
+    if worn.wear[square] != (old worn).wear[square] { day.saw_feet_on(square) }
+  }
+
+  for visit in day.visits {
+    for leg in visit.legs { worn.tread(leg, laid_out.features, day.weather.wetness) }
+  }
+}
