@@ -1,34 +1,66 @@
 // Draws the park, two characters to a square.
 import ./grid { Square }
 import ./plan { Feature, Features }
+import ./turf { Surface }
+import ./visitors { Ground }
 
-fn feature_symbol(feature: Feature) -> Str {
+fn symbol_of(feature: Feature, surface: Surface) -> Str {
   match feature {
-    :lawn => ". "
+    :lawn => lawn_symbol(surface)
+    :bed => if surface == :flowers { "**" } else { "xx" }
     :paving => "[]"
     :hedge => "##"
     :bench => "TT"
-    :bed => "**"
     :tree => "&&"
     :pond => "~~"
     :place(place) => place.symbol
   }
 }
 
-// Draws each square inside the railings, with the column letters above and below.
-fn framed(symbol_at: fn(Square) -> Text) -> List<Text> {
+fn lawn_symbol(surface: Surface) -> Str {
+  match surface {
+    :grass => ". "
+    :flattened => ",,"
+    :thin => "::"
+    :bare => "=="
+    :mud => "%%"
+    :paving | :flowers | :bench | :obstacle => panic("lawn has none of these surfaces")
+  }
+}
+
+const ground_key = [
+  ".  grass",
+  ",, flattened",
+  ":: thin",
+  "== bare",
+  "%% mud",
+  "",
+  "[] paving",
+  "## hedge",
+  "TT bench",
+  "** flowers",
+  "xx trampled bed",
+  "",
+  "&& tree",
+  "~~ pond",
+]
+
+// Draws each square inside the railings, with the column letters above and below, and a line of
+// the key beside each row.
+fn framed(key: [Str], symbol_at: fn(Square) -> Text) -> Text {
   letters = "    " + List.filled_by(grid.width, column => "{grid.column_letter(column)} ").join("")
   railing = "   +" + "--".repeat(grid.width) + "+"
   var lines: List<Text> = [letters.trim_end(), railing]
   for row in 0..grid.height {
     number = "{row + 1}"
     symbols = List.filled_by(grid.width, column => symbol_at(row * grid.width + column))
-    lines.push("{number.pad_start(2)} |{symbols.join("")}|")
+    line = "{number.pad_start(2)} |{symbols.join("")}|  {key.get(row) else ""}"
+    lines.push(line.trim_end())
   }
 
-  lines + [railing, letters.trim_end()]
+  (lines + [railing, letters.trim_end()]).join("\n")
 }
 
-pub fn ground_map(features: Features) -> Text {
-  framed(square => feature_symbol(features[square])).join("\n")
+pub fn ground_map(features: Features, ground: Ground) -> Text {
+  framed(ground_key, square => symbol_of(features[square], ground.surfaces[square]))
 }

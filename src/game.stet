@@ -1,0 +1,50 @@
+// Five years in the park, a month at a time.
+import random { Rng }
+import ./calendar { Month, Weather }
+import ./errands
+import ./park { Day, Park }
+
+pub const years = 5
+pub const months = 12 * years
+
+// How many months have passed.
+pub type Turn = Int where 0 <= it <= months
+
+pub fn month_of(turn: Turn) -> Month { Month.all[turn % 12] }
+pub fn year_of(turn: Turn) -> Int { turn / 12 + 1 }
+
+pub type Game {
+  pub readonly park: Park,
+  pub readonly turn: Turn,
+  pub readonly weather: Weather,
+  rng: Rng,
+}
+
+pub fn Game.new(seed: u64) -> Game {
+  weather = Weather { is_raining: false, wetness: :dry }
+  Game { park: Park(), turn: 0, weather, rng: random.new(seed) }
+}
+
+pub fn Game.is_over(self) -> Bool { @turn == months }
+
+pub fn Game.pass_month(edit self) {
+  require not @is_over()
+  claim @turn == old @turn + 1
+  claim @park.diary.size == old @park.diary.size + month_of(old @turn).days
+
+  month = month_of(@turn)
+  for _ in 0..month.days {
+    is_weekend = @park.diary.size % 7 >= 5
+    @weather = @weather.next_day(month, edit @rng)
+    outings =
+      errands.outings_of_day(errands.everyday, @park.layout, @weather, is_weekend, edit @rng)
+    @park.pass_day(month, @weather, outings)
+  }
+
+  @turn += 1
+}
+
+// The days of the month that has just ended. There are none at the start of the game.
+pub fn Game.last_month(self) -> [Day] {
+  @park.diary.last_items(if @turn == 0 { 0 } else { month_of(@turn - 1).days })
+}
