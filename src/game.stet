@@ -2,7 +2,9 @@
 import random { Rng }
 import ./calendar { Month, Weather }
 import ./errands
+import ./grid { Square }
 import ./park { Day, Park }
+import ./works { Item, Stock }
 
 pub const years = 5
 pub const months = 12 * years
@@ -17,12 +19,16 @@ pub type Game {
   pub readonly park: Park,
   pub readonly turn: Turn,
   pub readonly weather: Weather,
+  stock: Stock,
   rng: Rng,
 }
+  // The park never holds more of anything than the keeper has been given.
+  claim @stock.covers(@park.layout.features)
 
 pub fn Game.new(seed: u64) -> Game {
   weather = Weather { is_raining: false, wetness: :dry }
-  Game { park: Park(), turn: 0, weather, rng: random.new(seed) }
+  fresh = Park()
+  Game { park: fresh, turn: 0, weather, stock: Stock(fresh.layout.features), rng: random.new(seed) }
 }
 
 pub fn Game.is_over(self) -> Bool { @turn == months }
@@ -42,6 +48,20 @@ pub fn Game.pass_month(edit self) {
   }
 
   @turn += 1
+  if @turn < months { @stock.receive(works.delivery(month_of(@turn))) }
+}
+
+pub fn Game.in_shed(self, item: Item) -> Int { @stock.in_shed(@park.layout.features, item) }
+
+// Puts an item on each square, or with none, puts the lawn back.
+pub fn Game.rearrange(edit self, squares: [Square], item: Item?) {
+  require not @is_over()
+
+  // An order that's refused changes nothing, and no order wears or mends the ground.
+  claim if fails { identical(self, old self) }
+  claim @park.turf == old @park.turf and @stock == old @stock and @turn == old @turn
+
+  @park.layout = works.rearranged(@park.layout, @stock, squares, item)
 }
 
 // The days of the month that has just ended. There are none at the start of the game.

@@ -12,3 +12,12 @@ test "a month is so many days, and only walked squares are more worn after it" (
     }
   }
 }
+
+test "a month brings one delivery" {
+  var game = Game(1)
+  expect Item.all.map(item => game.in_shed(item)) == [6, 6, 1, 4]
+  game.pass_month()
+  expect Item.all.map(item => game.in_shed(item)) == [7, 6, 1, 4]
+  game.pass_month()
+  expect Item.all.map(item => game.in_shed(item)) == [7, 6, 1, 5]
+}

@@ -1,0 +1,82 @@
+// What the keeper has to work with, and the changes that can be made with it.
+import ./calendar { Month }
+import ./grid { Square }
+import ./layout { Layout }
+import ./plan { Feature, Features }
+
+// `spare` is how many are in the shed on the first day.
+pub table Item | feature: Feature | spare: Size | one: Str | many: Str {
+  slab         | :paving          | 6           | "slab"   | "slabs"
+  hedge        | :hedge           | 6           | "hedge"  | "hedges"
+  bench        | :bench           | 1           | "bench"  | "benches"
+  bed          | :bed             | 4           | "bed"    | "beds"
+}
+
+// The council sends one thing at the start of each month but the keeper's first.
+pub table delivery(month: Month) -> Item {
+  :august or :october or :december or :february or :april or :june => :slab
+  :september or :march or :may => :bed
+  :november or :january        => :hedge
+  :july                        => :bench
+}
+
+pub table can_change(feature: Feature) -> Bool {
+  :lawn or :paving or :hedge or :bench or :bed => true
+  :tree or :pond or :place(_)                  => false
+}
+
+pub fn count_placed(features: Features, item: Item) -> Int {
+  features.count(feature => feature == item.feature)
+}
+
+// All that the keeper owns, whether it's in the park or the shed. What's in the shed is worked out
+// from this, so nothing can be lost or counted twice by moving it.
+pub type Stock { owned: [Int; 4] }
+
+pub fn Stock.new(features: Features) -> Stock {
+  claim result.covers(features)
+
+  var owned = [0; 4]
+  for item in Item.all { owned[Int(item)] = count_placed(features, item) + item.spare }
+  Stock { owned }
+}
+
+pub fn Stock.in_shed(self, features: Features, item: Item) -> Int {
+  @owned[Int(item)] - count_placed(features, item)
+}
+
+pub spec fn Stock.covers(self, features: Features) -> Bool {
+  every item in Item.all { count_placed(features, item) <= @owned[Int(item)] }
+}
+
+pub fn Stock.receive(edit self, item: Item) { @owned[Int(item)] += 1 }
+
+pub data Shortage { item: Item, missing: Int }
+
+// Puts an item on each square, or with none, puts the lawn back. Whatever it replaces goes back to
+// the shed, and squares that can't be changed are passed over.
+pub fn rearranged(before: Layout, stock: Stock, squares: [Square], item: Item?) -> Layout {
+  claim if succeeds { stock.covers(result.features) }
+  claim if succeeds {
+    every square in 0..grid.area {
+      result.features[square]
+        == if squares.has(square) and can_change(before.features[square]) {
+          item?.feature else :lawn
+        } else {
+          before.features[square]
+        }
+    }
+  }
+
+  var features = before.features
+  for square in squares {
+    if can_change(features[square]) { features[square] = item?.feature else :lawn }
+  }
+
+  for needed in Item.all {
+    left = stock.in_shed(features, needed)
+    if left < 0 { fail Shortage { item: needed, missing: -left } }
+  }
+
+  Layout.of(features)
+}

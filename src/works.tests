@@ -1,0 +1,36 @@
+import ./helpers { squares }
+
+fn first_stock() -> Stock { Stock(plan.original) }
+
+fn shed(after: Layout) -> List<Int> {
+  Item.all.map(item => first_stock().in_shed(after.features, item))
+}
+
+fn work(before: Layout, names: Str, item: Item?) -> Layout {
+  rearranged(before, first_stock(), squares(names), item)
+}
+
+test "the last slab can be laid, but not one more" {
+  expect shed(work(Layout.original(), "e3 f3 g3 h3 i3 j3", :slab)) == [0, 6, 1, 4]
+  expect work(Layout.original(), "e3 f3 g3 h3 i3 j3 k3", :slab) fails Shortage {
+    item: :slab,
+    missing: 1,
+  }
+}
+
+test "a square costs nothing if it's named twice, or is already so" {
+  expect shed(work(Layout.original(), "e3 e3 b7", :slab)) == [5, 6, 1, 4]
+}
+
+test "what's lifted or replaced goes back to the shed" {
+  expect shed(work(Layout.original(), "b7 c7 e3", none)) == [8, 6, 1, 4]
+  expect shed(work(Layout.original(), "b7", :bench)) == [7, 6, 0, 4]
+}
+
+test "gates, landmarks, trees and the pond stay as they are" (item: Item?) {
+  expect work(Layout.original(), "e1 m7 a1 e10", item) == Layout.original()
+}
+
+test "hedges that would shut a gate in are refused" {
+  expect work(Layout.original(), "d1 e2 f1", :hedge) fails layout.CutOff { from: :school, .. }
+}
