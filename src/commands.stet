@@ -1,6 +1,14 @@
 // Reads a line that the player has typed.
+import ./grid { Square }
+import ./works { Item }
 
-pub type Command = next(months: Months) | map | wet_map | help | quit
+pub type Command =
+  | rearrange(squares: List<Square>, item: Item?)
+  | next(months: Months)
+  | map
+  | wet_map
+  | help
+  | quit
 
 pub type Months = Int where it >= 1
 
@@ -9,7 +17,13 @@ pub data Unclear { message: Text }
 
 pub fn parse(line: Str) -> Command {
   lowered = line.lower_ascii()
-  match lowered.words().list()[..] {
+  words = lowered.words().list()
+  match words[..] {
+    ["pave", ..] => :rearrange(parse_squares(words[1..]), :slab)
+    ["hedge", ..] => :rearrange(parse_squares(words[1..]), :hedge)
+    ["bench", ..] => :rearrange(parse_squares(words[1..]), :bench)
+    ["bed", ..] => :rearrange(parse_squares(words[1..]), :bed)
+    ["lift", ..] => :rearrange(parse_squares(words[1..]), none)
     ["next" | "n"] => :next(1)
     ["next" | "n", count] => :next(parse_months(count))
     ["map" | "m"] => :map
@@ -23,4 +37,33 @@ pub fn parse(line: Str) -> Command {
 fn parse_months(word: Str) -> Months {
   if word.to_int() is some(number) and Months.of(number) is some(count) { return count }
   fail Unclear { message: "Say how many months, as in: next 3" }
+}
+
+// Each word is a square such as "f7", or lines joined end to end, such as "f7-k7-m9".
+fn parse_squares(words: [Str]) -> List<Square> {
+  if words.is_empty() {
+    fail Unclear { message: "Say which squares, as in f7 or f7-k7." }
+  }
+
+  var squares = List<Square>()
+  for word in words {
+    corners = word.split('-').map(name => parse_square(name))
+    squares.push_unique(corners[0])
+    for i in 1..corners.size {
+      for square in straight_line(corners[i - 1], corners[i]) { squares.push_unique(square) }
+    }
+  }
+
+  squares
+}
+
+fn parse_square(name: Str) -> Square {
+  grid.parse_square(name)
+    else fail Unclear { message: "Squares run from a1 to z14. Name them as in f7 or f7-k7." }
+}
+
+fn straight_line(from: Square, to: Square) -> List<Square> {
+  grid.line_between(from, to) else fail Unclear {
+    message: "{grid.name_of(from)}-{grid.name_of(to)} isn't along a row, a column or a diagonal.",
+  }
 }

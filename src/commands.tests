@@ -1,3 +1,5 @@
+import ./helpers { squares }
+
 test parse {
   "next"        => :next(1)
   "  NEXT   3 " => :next(3)
@@ -9,5 +11,18 @@ test parse {
 test "a line that's not an order is refused" {
   expect parse(
     each("", "dance", "next 0", "next -1", "next soon", "next 1 2", "quit now")
+  ) fails Unclear { .. }
+}
+
+test "squares come one at a time or in lines, and each is named once" {
+  expect parse("pave F7") == :rearrange(squares("f7"), :slab)
+  expect parse("hedge c1-a1 b1 z14") == :rearrange(squares("c1 b1 a1 z14"), :hedge)
+  expect parse("lift a3-c1-c3") == :rearrange(squares("a3 b2 c1 c2 c3"), none)
+  expect parse("bed a1-a1") == :rearrange(squares("a1"), :bed)
+}
+
+test "squares that aren't in the park or in line are refused" {
+  expect parse(
+    each("pave", "pave a15", "pave a1-", "pave -", "pave a1-c2", "bench a1 é")
   ) fails Unclear { .. }
 }

@@ -25,3 +25,12 @@ pub fn parse_square(name: Str) -> Square? {
   number = try Size.of(try name[1..].parse_digits(10))
   square_at(Int(letter) - Int(u8('a')), number - 1)
 }
+
+// The squares from one end to the other, or none if they share no row, column or diagonal.
+pub fn line_between(from: Square, to: Square) -> List<Square>? {
+  across = column_of(to) - column_of(from)
+  down = row_of(to) - row_of(from)
+  if across != 0 and down != 0 and across.abs() != down.abs() { return none }
+  stride = down.sign() * width + across.sign()
+  List.filled_by(max(across.abs(), down.abs()) + 1, i => Square(from + i * stride))
+}

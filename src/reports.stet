@@ -1,8 +1,12 @@
 // What the game tells the keeper.
 import ./calendar { Wetness }
 import ./game { Game, Turn }
+import ./grid { Square }
+import ./layout { CutOff }
 import ./maps
+import ./plan { Features }
 import ./visitors { Kind }
+import ./works { Item, Shortage }
 
 pub const welcome = """
   KEEP OFF THE GRASS
@@ -13,6 +17,12 @@ pub const welcome = """
   """
 
 pub const help = """
+  pave SQUARES        lay slabs, which never wear
+  hedge SQUARES       plant hedges, which nobody can cross
+  bench SQUARES       set benches, which keep picnickers off the lawn
+  bed SQUARES         plant flower beds, which grown-ups walk around
+  lift SQUARES        put things back in the shed, to use again
+                      SQUARES are like f7, or lines like f7-k7 or f7-k7-m9
   next [N]            let a month go by, or N months
   map                 the park today
   map wet             the park as it would be after rain
@@ -39,4 +49,30 @@ pub fn last_month(state: Game) -> Text {
 
   rain = days.count(day => day.weather.is_raining).with_noun("rainy day", "rainy days")
   "{date(state.turn - 1)}: {rain}, {crowds.join(", ")}."
+}
+
+pub fn shed(state: Game) -> Text {
+  Item.all.map(item => state.in_shed(item).with_noun(item.one, item.many)).join(", ")
+}
+
+pub fn delivery(state: Game) -> Text {
+  "The council has sent another {works.delivery(game.month_of(state.turn)).one}."
+}
+
+// Says what came of an order for these squares.
+pub fn work_done(before: Features, after: Features, squares: [Square]) -> Text {
+  changed = squares.count(square => before[square] != after[square])
+  fixed = squares.filter(square => not works.can_change(before[square]))
+  summary = "Changed {changed.with_noun("square", "squares")}."
+  if fixed.is_empty() { return summary }
+  names = fixed.map(square => grid.name_of(square)).join(" ")
+  "{summary} Passed over {names}: gates, landmarks, trees and the pond stay."
+}
+
+pub fn shortage(short: Shortage) -> Text {
+  "Refused: you're {short.missing.with_noun(short.item.one, short.item.many)} short."
+}
+
+pub fn cut_off(cut: CutOff) -> Text {
+  "Refused: there would be no way from {cut.from.title} to {cut.to.title}."
 }

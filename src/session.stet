@@ -1,7 +1,10 @@
 // Answers each line that the player types. This uses no ports.
 import ./commands { Command, Months, Unclear }
 import ./game { Game }
+import ./grid { Square }
+import ./layout { CutOff }
 import ./reports
+import ./works { Item, Shortage }
 
 pub type Session { game: Game, pub readonly has_quit: Bool = false }
 
@@ -11,7 +14,7 @@ pub fn Session.opening(self) -> Text { "{reports.welcome}\n\n{reports.today(@gam
 
 pub fn Session.prompt(self) -> Text {
   if @game.is_over() { return "-- The five years are up --" }
-  "-- {reports.date(@game.turn)} of {game.years} --"
+  "-- {reports.date(@game.turn)} of {game.years} -- Shed: {reports.shed(@game)} --"
 }
 
 pub fn Session.answer(edit self, line: Str) -> Text {
@@ -20,6 +23,7 @@ pub fn Session.answer(edit self, line: Str) -> Text {
 
 fn Session.obey(edit self, command: Command) -> Text {
   match command {
+    :rearrange(squares, item) => @rearrange(squares, item)
     :next(count) => @pass_months(count)
     :map => reports.today(@game)
     :wet_map => reports.park_map(@game, :soaked)
@@ -31,6 +35,19 @@ fn Session.obey(edit self, command: Command) -> Text {
   }
 }
 
+fn Session.rearrange(edit self, squares: [Square], item: Item?) -> Text {
+  if @game.is_over() { return "The competition is over." }
+  before = @game.park.layout.features
+  @game.rearrange(squares, item) catch e {
+    return match e {
+      Shortage(short) => reports.shortage(short)
+      CutOff(cut) => reports.cut_off(cut)
+    }
+  }
+
+  reports.work_done(before, @game.park.layout.features, squares)
+}
+
 fn Session.pass_months(edit self, count: Months) -> Text {
   if @game.is_over() { return "The competition is over." }
   var lines = List<Text>()
@@ -39,5 +56,7 @@ fn Session.pass_months(edit self, count: Months) -> Text {
     lines.push(reports.last_month(@game))
   }
 
-  "{lines.join("\n")}\n\n{reports.today(@game)}"
+  lines.push("\n{reports.today(@game)}")
+  if not @game.is_over() { lines.push(reports.delivery(@game)) }
+  lines.join("\n")
 }

@@ -1,0 +1,27 @@
+test "an order is carried out, and shows on the map and in the shed" {
+  var play = Session(1)
+  expect play.answer("pave e1-h4")
+    == "Changed 3 squares. Passed over e1: gates, landmarks, trees and the pond stay."
+  expect play.answer("hedge a3") == "Changed 1 square."
+  expect play.answer("bench b3") == "Changed 1 square."
+  expect play.answer("bed c3 d3") == "Changed 2 squares."
+  expect play.answer("lift d3") == "Changed 1 square."
+  expect play.answer("map").contains(" 3 |##TT**. . . []. ")
+  expect play.prompt() == "-- July, year 1 of 5 -- Shed: 3 slabs, 5 hedges, 0 benches, 3 beds --"
+}
+
+test "an order that's refused says why, and none of it is done" {
+  var play = Session(1)
+  before = (play.answer("map"), play.prompt())
+  expect play.answer("pave a3-h3") == "Refused: you're 2 slabs short."
+  expect play.answer("hedge d1 e2 f1")
+    == "Refused: there would be no way from School Gate to Station Gate."
+  expect play.answer("bed a3 a3-c4") == "a3-c4 isn't along a row, a column or a diagonal."
+  expect (play.answer("map"), play.prompt()) == before
+}
+
+test "any line gets an answer" (verb: u8, rest: Text) {
+  verbs = ["", "pave ", "hedge a1-", "lift ", "map "]
+  var play = Session(1)
+  expect not play.answer(verbs[Int(verb) % verbs.size] + rest).is_empty()
+}
