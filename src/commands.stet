@@ -1,5 +1,6 @@
 // Reads a line that the player has typed.
 import ./grid { Square }
+import ./visitors { Kind }
 import ./works { Item }
 
 pub type Command =
@@ -7,9 +8,11 @@ pub type Command =
   | next(months: Months)
   | map
   | wet_map
+  | paths(kind: Kind?, period: Period)
   | help
   | quit
 
+pub type Period = last_month | all_time
 pub type Months = Int where it >= 1
 
 // The message is for the player.
@@ -28,6 +31,10 @@ pub fn parse(line: Str) -> Command {
     ["next" | "n", count] => :next(parse_months(count))
     ["map" | "m"] => :map
     ["map" | "m", "wet"] => :wet_map
+    ["paths" | "p"] => :paths(none, :last_month)
+    ["paths" | "p", "all"] => :paths(none, :all_time)
+    ["paths" | "p", who] => :paths(parse_kind(who), :last_month)
+    ["paths" | "p", who, "all"] | ["paths" | "p", "all", who] => :paths(parse_kind(who), :all_time)
     ["help" | "?"] => :help
     ["quit" | "q"] => :quit
     else => fail Unclear { message: "I don't follow that. Type help for the orders." }
@@ -37,6 +44,11 @@ pub fn parse(line: Str) -> Command {
 fn parse_months(word: Str) -> Months {
   if word.to_int() is some(number) and Months.of(number) is some(count) { return count }
   fail Unclear { message: "Say how many months, as in: next 3" }
+}
+
+fn parse_kind(word: Str) -> Kind {
+  Kind.all.first_where(kind => word == kind.name or word == kind.plural)
+    else fail Unclear { message: "The visitors are commuters, joggers and children." }
 }
 
 // Each word is a square such as "f7", or lines joined end to end, such as "f7-k7-m9".

@@ -1,16 +1,20 @@
 import ./helpers { squares }
 
 test parse {
-  "next"        => :next(1)
-  "  NEXT   3 " => :next(3)
-  "m"           => :map
-  "map wet"     => :wet_map
-  "quit"        => :quit
+  "next"             => :next(1)
+  "  NEXT   3 "      => :next(3)
+  "m"                => :map
+  "map wet"          => :wet_map
+  "paths"            => :paths(none, :last_month)
+  "paths all"        => :paths(none, :all_time)
+  "p children"       => :paths(:child, :last_month)
+  "paths jogger all" => :paths(:jogger, :all_time)
+  "quit"             => :quit
 }
 
 test "a line that's not an order is refused" {
   expect parse(
-    each("", "dance", "next 0", "next -1", "next soon", "next 1 2", "quit now")
+    each("", "dance", "next 0", "next -1", "next soon", "next 1 2", "quit now", "paths dogs")
   ) fails Unclear { .. }
 }
 

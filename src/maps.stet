@@ -1,4 +1,5 @@
 // Draws the park, two characters to a square.
+import ./footfall { Footfall }
 import ./grid { Square }
 import ./plan { Feature, Features }
 import ./turf { Surface }
@@ -63,4 +64,40 @@ fn framed(key: [Str], symbol_at: fn(Square) -> Text) -> Text {
 
 pub fn ground_map(features: Features, ground: Ground) -> Text {
   framed(ground_key, square => symbol_of(features[square], ground.surfaces[square]))
+}
+
+const footfall_key = [
+  "People a day:",
+  ".   nobody",
+  "'   under one",
+  "1-9 so many",
+  "+   ten or more",
+  "",
+  "3]  on paving",
+  "3*  in a flower bed",
+]
+
+// Draws how many people a day crossed each square, over so many days.
+pub fn footfall_map(features: Features, ground: Ground, counts: Footfall, days: Int) -> Text {
+  require days > 0
+
+  framed(footfall_key, square => {
+    plain = if features[square] == :lawn {
+      ". "
+    } else {
+      symbol_of(features[square], ground.surfaces[square])
+    }
+
+    if counts[square] == 0 or features[square] is :place(_) { return plain }
+    "{daily_mark(counts[square], days)}{plain[1..]}"
+  })
+}
+
+// Rounds to the nearest whole number of people a day.
+fn daily_mark(count: Int, days: Int) -> Text {
+  match (2 * count + days) / (2 * days) {
+    0 => "'"
+    daily if daily < 10 => "{daily}"
+    else => "+"
+  }
 }

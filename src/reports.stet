@@ -1,5 +1,7 @@
 // What the game tells the keeper.
 import ./calendar { Wetness }
+import ./commands { Period }
+import ./footfall
 import ./game { Game, Turn }
 import ./grid { Square }
 import ./layout { CutOff }
@@ -26,6 +28,8 @@ pub const help = """
   next [N]            let a month go by, or N months
   map                 the park today
   map wet             the park as it would be after rain
+  paths [WHO] [all]   where people walked last month, or in all your time
+                      WHO is commuters, joggers or children
   quit                hand in your keys
   """
 
@@ -37,6 +41,19 @@ pub fn park_map(state: Game, wetness: Wetness) -> Text {
 
 pub fn today(state: Game) -> Text {
   "{park_map(state, state.weather.wetness)}\nThe ground is {state.weather.wetness.name}."
+}
+
+pub fn paths(state: Game, kind: Kind?, period: Period) -> Text {
+  if state.turn == 0 { return "Nobody has come yet. Type next to open the gates." }
+  (days, when) = match period {
+    :last_month => (state.last_month(), "in {date(state.turn - 1)}")
+    :all_time => (state.park.diary[..], "since you came")
+  }
+
+  ground = state.park.ground(state.weather.wetness)
+  counts = footfall.count(days, kind)
+  map = maps.footfall_map(state.park.layout.features, ground, counts, days.size)
+  "Where {kind?.plural else "people"} walked {when}:\n{map}"
 }
 
 // Sums up the month that has just ended.

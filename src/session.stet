@@ -27,6 +27,7 @@ fn Session.obey(edit self, command: Command) -> Text {
     :next(count) => @pass_months(count)
     :map => reports.today(@game)
     :wet_map => reports.park_map(@game, :soaked)
+    :paths(kind, period) => reports.paths(@game, kind, period)
     :help => reports.help
     :quit => {
       @has_quit = true

@@ -25,3 +25,11 @@ test "any line gets an answer" (verb: u8, rest: Text) {
   var play = Session(1)
   expect not play.answer(verbs[Int(verb) % verbs.size] + rest).is_empty()
 }
+
+test "there are paths to see once a month has gone by" {
+  var play = Session(1)
+  expect play.answer("paths all").starts_with("Nobody has come yet.")
+  _ = play.answer("next")
+  expect play.answer("paths children").starts_with("Where children walked in July, year 1:")
+  expect play.answer("paths").cut('\n').1 == play.answer("paths all").cut('\n').1
+}
