@@ -5,15 +5,16 @@ import ./works { Item }
 
 pub type Command =
   | rearrange(squares: List<Square>, item: Item?)
-  | next(months: Months)
+  | next(months: Count)
   | map
   | wet_map
   | paths(kind: Kind?, period: Period)
+  | follow(kind: Kind, number: Count)
   | help
   | quit
 
 pub type Period = last_month | all_time
-pub type Months = Int where it >= 1
+pub type Count = Int where it >= 1
 
 // The message is for the player.
 pub data Unclear { message: Text }
@@ -28,22 +29,25 @@ pub fn parse(line: Str) -> Command {
     ["bed", ..] => :rearrange(parse_squares(words[1..]), :bed)
     ["lift", ..] => :rearrange(parse_squares(words[1..]), none)
     ["next" | "n"] => :next(1)
-    ["next" | "n", count] => :next(parse_months(count))
+    ["next" | "n", count] => :next(parse_count(count))
     ["map" | "m"] => :map
     ["map" | "m", "wet"] => :wet_map
     ["paths" | "p"] => :paths(none, :last_month)
     ["paths" | "p", "all"] => :paths(none, :all_time)
     ["paths" | "p", who] => :paths(parse_kind(who), :last_month)
     ["paths" | "p", who, "all"] | ["paths" | "p", "all", who] => :paths(parse_kind(who), :all_time)
+    ["follow" | "f"] => fail Unclear { message: "Say who, as in: follow jogger" }
+    ["follow" | "f", who] => :follow(parse_kind(who), 1)
+    ["follow" | "f", who, number] => :follow(parse_kind(who), parse_count(number))
     ["help" | "?"] => :help
     ["quit" | "q"] => :quit
     else => fail Unclear { message: "I don't follow that. Type help for the orders." }
   }
 }
 
-fn parse_months(word: Str) -> Months {
-  if word.to_int() is some(number) and Months.of(number) is some(count) { return count }
-  fail Unclear { message: "Say how many months, as in: next 3" }
+fn parse_count(word: Str) -> Count {
+  if word.to_int() is some(number) and Count.of(number) is some(count) { return count }
+  fail Unclear { message: "That needs a number from 1 up, as in: next 3, or follow child 20" }
 }
 
 fn parse_kind(word: Str) -> Kind {

@@ -9,12 +9,25 @@ test parse {
   "paths all"        => :paths(none, :all_time)
   "p children"       => :paths(:child, :last_month)
   "paths jogger all" => :paths(:jogger, :all_time)
+  "follow child"     => :follow(:child, 1)
+  "f commuter 20"    => :follow(:commuter, 20)
   "quit"             => :quit
 }
 
 test "a line that's not an order is refused" {
   expect parse(
-    each("", "dance", "next 0", "next -1", "next soon", "next 1 2", "quit now", "paths dogs")
+    each(
+      "",
+      "dance",
+      "next 0",
+      "next -1",
+      "next soon",
+      "next 1 2",
+      "quit now",
+      "paths dogs",
+      "follow",
+      "follow child 0",
+    )
   ) fails Unclear { .. }
 }
 

@@ -1,6 +1,7 @@
 // Draws the park, two characters to a square.
 import ./footfall { Footfall }
 import ./grid { Square }
+import ./park { Day, Visit }
 import ./plan { Feature, Features }
 import ./turf { Surface }
 import ./visitors { Ground }
@@ -100,4 +101,13 @@ fn daily_mark(count: Int, days: Int) -> Text {
     daily if daily < 10 => "{daily}"
     else => "+"
   }
+}
+
+// Draws one visitor's route over the ground as they found it. Half of each square still shows.
+pub fn route_map(day: Day, visit: Visit) -> Text {
+  framed(ground_key, square => {
+    feature = day.layout.features[square]
+    plain = symbol_of(feature, day.ground.surfaces[square])
+    if visit.crosses(square) and feature is not :place(_) { "@{plain[1..]}" } else { plain }
+  })
 }

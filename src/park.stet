@@ -11,8 +11,8 @@ pub data Visit { outing: Outing, legs: List<Leg> }
 
 pub fn Visit.crosses(self, square: Square) -> Bool { @legs.any(leg => leg.has(square)) }
 
-// `ground` is the park as it was that morning.
-pub data Day { weather: Weather, ground: Ground, visits: List<Visit> }
+// `layout` and `ground` are the park as it was that morning.
+pub data Day { weather: Weather, layout: Layout, ground: Ground, visits: List<Visit> }
 
 pub spec fn Day.saw_feet_on(self, square: Square) -> Bool {
   any visit in @visits {
@@ -59,6 +59,7 @@ pub fn Park.pass_day(edit self, month: Month, weather: Weather, outings: [Outing
   claim @layout == old @layout
   claim @diary.size == old @diary.size + 1 and (old @diary).is_prefix_of(@diary)
   claim @diary.last() is some(today)
+    and today.layout == @layout
     and today.ground == (old self).ground(weather.wetness)
     and today.visits.map(visit => visit.outing) == outings
     and every square in 0..grid.area {
@@ -67,18 +68,18 @@ pub fn Park.pass_day(edit self, month: Month, weather: Weather, outings: [Outing
 
   ground = @ground(weather.wetness)
   visits = outings.map(outing => Visit { outing, legs: outing.visitor.walk(ground, outing.stops) })
-  today = Day { weather, ground, visits }
+  today = Day { weather, layout: @layout, ground, visits }
   @turf.regrow(@layout.features, month)
-  tread_routes(edit @turf, @layout, today)
+  tread_routes(edit @turf, today)
   @diary.push(today)
 }
 
-fn tread_routes(edit worn: Turf, laid_out: Layout, day: Day) {
+fn tread_routes(edit worn: Turf, day: Day) {
   claim every square in 0..grid.area {
     if worn.wear[square] != (old worn).wear[square] { day.saw_feet_on(square) }
   }
 
   for visit in day.visits {
-    for leg in visit.legs { worn.tread(leg, laid_out.features, day.weather.wetness) }
+    for leg in visit.legs { worn.tread(leg, day.layout.features, day.weather.wetness) }
   }
 }

@@ -1,12 +1,14 @@
 // What the game tells the keeper.
 import ./calendar { Wetness }
-import ./commands { Period }
+import ./commands { Count, Period }
 import ./footfall
 import ./game { Game, Turn }
 import ./grid { Square }
 import ./layout { CutOff }
 import ./maps
+import ./park { Day, Visit }
 import ./plan { Features }
+import ./turf { Surface }
 import ./visitors { Kind }
 import ./works { Item, Shortage }
 
@@ -29,9 +31,12 @@ pub const help = """
   map                 the park today
   map wet             the park as it would be after rain
   paths [WHO] [all]   where people walked last month, or in all your time
+  follow WHO [N]      the route of last month's first such visitor, or the Nth
                       WHO is commuters, joggers or children
   quit                hand in your keys
   """
+
+const nobody_yet = "Nobody has come yet. Type next to open the gates."
 
 pub fn date(turn: Turn) -> Text { "{game.month_of(turn).title}, year {game.year_of(turn)}" }
 
@@ -44,7 +49,7 @@ pub fn today(state: Game) -> Text {
 }
 
 pub fn paths(state: Game, kind: Kind?, period: Period) -> Text {
-  if state.turn == 0 { return "Nobody has come yet. Type next to open the gates." }
+  if state.turn == 0 { return nobody_yet }
   (days, when) = match period {
     :last_month => (state.last_month(), "in {date(state.turn - 1)}")
     :all_time => (state.park.diary[..], "since you came")
@@ -54,6 +59,45 @@ pub fn paths(state: Game, kind: Kind?, period: Period) -> Text {
   counts = footfall.count(days, kind)
   map = maps.footfall_map(state.park.layout.features, ground, counts, days.size)
   "Where {kind?.plural else "people"} walked {when}:\n{map}"
+}
+
+// Shows the route of last month's visitor of this kind and number.
+pub fn follow(state: Game, kind: Kind, number: Count) -> Text {
+  if state.turn == 0 { return nobody_yet }
+  var seen = 0
+  for index, day in state.last_month() {
+    for visit in day.visits {
+      if not footfall.is_of(visit, kind) { continue }
+      seen += 1
+      if seen == number {
+        return journey("{index + 1} {date(state.turn - 1)}", day, visit)
+      }
+    }
+  }
+
+  "Only {seen.with_noun(kind.name, kind.plural)} came last month."
+}
+
+fn journey(when: Str, day: Day, visit: Visit) -> Text {
+  visitor = visit.outing.visitor
+  stops = visit.outing.stops.map(square => stop_title(day, square)).join(" > ")
+  efforts = walked_surfaces.map(surface => "{surface.name} {visitor.effort(surface)}").join(", ")
+  [
+    "{when}: a {visitor.manners.name} {visitor.kind.name} (@) on {day.weather.wetness.name} ground.",
+    stops,
+    maps.route_map(day, visit),
+    "Effort: {efforts}.",
+  ].join("\n")
+}
+
+const walked_surfaces: List<Surface> = [:paving, :bare, :thin, :flattened, :grass, :mud, :flowers]
+
+fn stop_title(day: Day, square: Square) -> Text {
+  match day.layout.features[square] {
+    :place(place) => place.title
+    :bench => "the bench at {grid.name_of(square)}"
+    else => "the lawn at {grid.name_of(square)}"
+  }
 }
 
 // Sums up the month that has just ended.

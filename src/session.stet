@@ -1,5 +1,5 @@
 // Answers each line that the player types. This uses no ports.
-import ./commands { Command, Months, Unclear }
+import ./commands { Command, Count, Unclear }
 import ./game { Game }
 import ./grid { Square }
 import ./layout { CutOff }
@@ -28,6 +28,7 @@ fn Session.obey(edit self, command: Command) -> Text {
     :map => reports.today(@game)
     :wet_map => reports.park_map(@game, :soaked)
     :paths(kind, period) => reports.paths(@game, kind, period)
+    :follow(kind, number) => reports.follow(@game, kind, number)
     :help => reports.help
     :quit => {
       @has_quit = true
@@ -49,7 +50,7 @@ fn Session.rearrange(edit self, squares: [Square], item: Item?) -> Text {
   reports.work_done(before, @game.park.layout.features, squares)
 }
 
-fn Session.pass_months(edit self, count: Months) -> Text {
+fn Session.pass_months(edit self, count: Count) -> Text {
   if @game.is_over() { return "The competition is over." }
   var lines = List<Text>()
   while lines.size < count and not @game.is_over() {

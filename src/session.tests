@@ -33,3 +33,16 @@ test "there are paths to see once a month has gone by" {
   expect play.answer("paths children").starts_with("Where children walked in July, year 1:")
   expect play.answer("paths").cut('\n').1 == play.answer("paths all").cut('\n').1
 }
+
+test "a visitor is followed over the ground as they found it" {
+  var play = Session(1)
+  expect play.answer("follow child").starts_with("Nobody has come yet.")
+  _ = play.answer("next")
+  followed = play.answer("follow commuter")
+  expect followed.starts_with("1 July, year 1: a ")
+  expect followed.contains("\nTerrace Gate > Station Gate\n") and followed.contains(" 7 |Te@]@]")
+  expect play.answer("follow jogger 999") == "Only 64 joggers came last month."
+
+  _ = play.answer("hedge b7")
+  expect play.answer("follow commuter") == followed
+}
