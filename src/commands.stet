@@ -10,6 +10,7 @@ pub type Command =
   | wet_map
   | paths(kind: Kind?, period: Period)
   | follow(kind: Kind, number: Count)
+  | errands
   | help
   | quit
 
@@ -39,6 +40,7 @@ pub fn parse(line: Str) -> Command {
     ["follow" | "f"] => fail Unclear { message: "Say who, as in: follow jogger" }
     ["follow" | "f", who] => :follow(parse_kind(who), 1)
     ["follow" | "f", who, number] => :follow(parse_kind(who), parse_count(number))
+    ["errands" | "e"] => :errands
     ["help" | "?"] => :help
     ["quit" | "q"] => :quit
     else => fail Unclear { message: "I don't follow that. Type help for the orders." }

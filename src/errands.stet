@@ -12,11 +12,11 @@ pub type Stop = at(Place) | seat
 // `weekday` and `weekend` are the most people who run the errand on such a day.
 pub data Errand { kind: Kind, stops: List<Stop>, weekday: Size, weekend: Size }
 
-fn errand(kind: Kind, places: [Place], weekday: Size, weekend: Size) -> Errand {
+pub fn errand(kind: Kind, places: [Place], weekday: Size, weekend: Size) -> Errand {
   Errand { kind, stops: places.map(place => Stop.at(place)), weekday, weekend }
 }
 
-fn lunch(gate: Place, weekday: Size, weekend: Size) -> Errand {
+pub fn lunch(gate: Place, weekday: Size, weekend: Size) -> Errand {
   Errand { kind: :commuter, stops: [:at(gate), :seat, :at(gate)], weekday, weekend }
 }
 

@@ -4,6 +4,7 @@ import ./calendar { Month, Weather }
 import ./errands
 import ./grid { Square }
 import ./park { Day, Park }
+import ./town { Town }
 import ./works { Item, Stock }
 
 pub const years = 5
@@ -19,6 +20,7 @@ pub type Game {
   pub readonly park: Park,
   pub readonly turn: Turn,
   pub readonly weather: Weather,
+  pub readonly town: Town,
   stock: Stock,
   rng: Rng,
 }
@@ -28,7 +30,9 @@ pub type Game {
 pub fn Game.new(seed: u64) -> Game {
   weather = Weather { is_raining: false, wetness: :dry }
   fresh = Park()
-  Game { park: fresh, turn: 0, weather, stock: Stock(fresh.layout.features), rng: random.new(seed) }
+  var rng = random.new(seed)
+  planned = Town(edit rng)
+  Game { park: fresh, turn: 0, weather, town: planned, stock: Stock(fresh.layout.features), rng }
 }
 
 pub fn Game.is_over(self) -> Bool { @turn == months }
@@ -39,11 +43,11 @@ pub fn Game.pass_month(edit self) {
   claim @park.diary.size == old @park.diary.size + month_of(old @turn).days
 
   month = month_of(@turn)
+  to_run = @town.errands_in(year_of(@turn))
   for _ in 0..month.days {
     is_weekend = @park.diary.size % 7 >= 5
     @weather = @weather.next_day(month, edit @rng)
-    outings =
-      errands.outings_of_day(errands.everyday, @park.layout, @weather, is_weekend, edit @rng)
+    outings = errands.outings_of_day(to_run, @park.layout, @weather, is_weekend, edit @rng)
     @park.pass_day(month, @weather, outings)
   }
 

@@ -1,6 +1,7 @@
 // What the game tells the keeper.
 import ./calendar { Wetness }
 import ./commands { Count, Period }
+import ./errands { Errand, Stop }
 import ./footfall
 import ./game { Game, Turn }
 import ./grid { Square }
@@ -8,6 +9,7 @@ import ./layout { CutOff }
 import ./maps
 import ./park { Day, Visit }
 import ./plan { Features }
+import ./town { Development }
 import ./turf { Surface }
 import ./visitors { Kind }
 import ./works { Item, Shortage }
@@ -33,6 +35,7 @@ pub const help = """
   paths [WHO] [all]   where people walked last month, or in all your time
   follow WHO [N]      the route of last month's first such visitor, or the Nth
                       WHO is commuters, joggers or children
+  errands             who is going where, and what the town has planned
   quit                hand in your keys
   """
 
@@ -116,8 +119,50 @@ pub fn shed(state: Game) -> Text {
   Item.all.map(item => state.in_shed(item).with_noun(item.one, item.many)).join(", ")
 }
 
-pub fn delivery(state: Game) -> Text {
-  "The council has sent another {works.delivery(game.month_of(state.turn)).one}."
+// What the keeper hears at the start of a month.
+pub fn news(state: Game) -> Text {
+  month = game.month_of(state.turn)
+  var lines: List<Text> = ["The council has sent another {works.delivery(month).one}."]
+  if month == :july and state.town.opening_in(game.year_of(state.turn)) is some(opened) {
+    lines.push("The town has opened {opened.title}. Type errands for details.")
+  }
+
+  if month == :april and planned(state) is some(coming) {
+    lines.push("In July, the town opens {coming.title}. Type errands for details.")
+  }
+
+  lines.join("\n")
+}
+
+// What opens next July, if that's before the competition.
+fn planned(state: Game) -> Development? {
+  year = game.year_of(state.turn)
+  if year < game.years { state.town.opening_in(year + 1) } else { none }
+}
+
+pub fn errand_list(state: Game) -> Text {
+  year = if state.is_over() { game.years } else { game.year_of(state.turn) }
+  current =
+    "The most people a day, on weekdays/at weekends:\n{errand_table(state.town.errands_in(year))}"
+  coming = planned(state) else return current
+  "{current}\n\nNext July, the town opens {coming.title}:\n{errand_table(coming.errands())}"
+}
+
+fn errand_table(listed: [Errand]) -> Text {
+  listed
+    .sorted_by(errand => Int(errand.kind))
+    .map(errand => {
+      stops = errand.stops.map(stop => stop_name(stop)).join(" > ")
+      "  {errand.weekday}/{errand.weekend} {errand.kind.plural.pad_end(9)}  {stops}"
+    })
+    .join("\n")
+}
+
+fn stop_name(stop: Stop) -> Text {
+  match stop {
+    :at(place) => "{place.name} {grid.name_of(place.square())}"
+    :seat => "lunch on a bench, or the lawn"
+  }
 }
 
 // Says what came of an order for these squares.

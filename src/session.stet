@@ -29,6 +29,7 @@ fn Session.obey(edit self, command: Command) -> Text {
     :wet_map => reports.park_map(@game, :soaked)
     :paths(kind, period) => reports.paths(@game, kind, period)
     :follow(kind, number) => reports.follow(@game, kind, number)
+    :errands => reports.errand_list(@game)
     :help => reports.help
     :quit => {
       @has_quit = true
@@ -59,6 +60,6 @@ fn Session.pass_months(edit self, count: Count) -> Text {
   }
 
   lines.push("\n{reports.today(@game)}")
-  if not @game.is_over() { lines.push(reports.delivery(@game)) }
+  if not @game.is_over() { lines.push(reports.news(@game)) }
   lines.join("\n")
 }

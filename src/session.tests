@@ -37,12 +37,22 @@ test "there are paths to see once a month has gone by" {
 test "a visitor is followed over the ground as they found it" {
   var play = Session(1)
   expect play.answer("follow child").starts_with("Nobody has come yet.")
-  _ = play.answer("next")
+  summary = play.answer("next")
   followed = play.answer("follow commuter")
   expect followed.starts_with("1 July, year 1: a ")
   expect followed.contains("\nTerrace Gate > Station Gate\n") and followed.contains(" 7 |Te@]@]")
-  expect play.answer("follow jogger 999") == "Only 64 joggers came last month."
+
+  joggers = summary.cut_text(" joggers").0.words().last() else panic("joggers are counted")
+  expect play.answer("follow jogger {joggers}").contains(" jogger (@) on ")
+  expect play.answer("follow jogger 999") == "Only {joggers} joggers came last month."
 
   _ = play.answer("hedge b7")
   expect play.answer("follow commuter") == followed
+}
+
+test "the errands are listed, with those that next July will bring" {
+  var play = Session(1)
+  listed = play.answer("errands")
+  expect listed.contains("  7/1 commuters  terrace a7 > station v1\n")
+  expect listed.contains("Next July, the town opens ")
 }

@@ -1,0 +1,47 @@
+// The town changes each July, and brings new errands through the park.
+import random { Rng }
+import ./errands { Errand, errand, lunch }
+
+pub table Development | title: Str {
+  offices             | "an office block by Canal Gate"
+  flats               | "a block of flats behind Chapel Gate"
+  running_club        | "a running club at Market Gate"
+  baths               | "a swimming pool by Canal Gate"
+  bus_stop            | "a bus stop outside School Gate"
+}
+
+pub fn Development.errands(self) -> List<Errand> {
+  match self {
+    :offices => [
+      errand(:commuter, [:station, :canal], weekday: 5, weekend: 0),
+      lunch(:canal, weekday: 2, weekend: 0),
+    ]
+    :flats => [
+      errand(:commuter, [:chapel, :station], weekday: 3, weekend: 1),
+      errand(:child, [:school, :chapel], weekday: 3, weekend: 0),
+    ]
+    :running_club => [
+      errand(:jogger, [:market, :playground, :bandstand, :kiosk, :market], weekday: 2, weekend: 6),
+    ]
+    :baths => [errand(:child, [:school, :canal], weekday: 3, weekend: 4)]
+    :bus_stop => [
+      errand(:commuter, [:school, :market], weekday: 3, weekend: 2),
+      errand(:commuter, [:school, :terrace], weekday: 2, weekend: 1),
+    ]
+  }
+}
+
+// The developments in the order that they open, one a year from the second year on.
+pub type Town { developments: List<Development> }
+
+pub fn Town.new(edit rng: Rng) -> Town {
+  var developments = copy Development.all[..]
+  rng.shuffle(edit developments)
+  Town { developments }
+}
+
+pub fn Town.opening_in(self, year: Int) -> Development? { @developments.get(year - 2) }
+
+pub fn Town.errands_in(self, year: Int) -> List<Errand> {
+  errands.everyday + @developments.first_items(year - 1).flat_map(opened => opened.errands())
+}
