@@ -14,6 +14,10 @@ pub fn square_at(column: Int, row: Int) -> Square? {
   if 0 <= column < width and 0 <= row < height { row * width + column } else { none }
 }
 
+pub fn are_neighbors(a: Square, b: Square) -> Bool {
+  a != b and -1 <= column_of(a) - column_of(b) <= 1 and -1 <= row_of(a) - row_of(b) <= 1
+}
+
 pub fn column_letter(column: Int) -> Char { Char(u8('a') + u8(column)) }
 
 pub fn name_of(square: Square) -> Text { "{column_letter(column_of(square))}{row_of(square) + 1}" }

@@ -14,9 +14,7 @@ pub type Efforts = [Effort; grid.area]
 // A step goes to one of the eight neighbors. A diagonal one needs the squares on both sides of it
 // to be open too, so nobody squeezes between two hedges that meet at a corner.
 pub fn can_step(open: Open, from: Square, to: Square) -> Bool {
-  from != to
-    and -1 <= column_of(from) - column_of(to) <= 1
-    and -1 <= row_of(from) - row_of(to) <= 1
+  grid.are_neighbors(from, to)
     and open[from]
     and open[to]
     and open[row_of(from) * grid.width + column_of(to)]
@@ -24,8 +22,15 @@ pub fn can_step(open: Open, from: Square, to: Square) -> Bool {
 }
 
 // 7 to 5 is close to a square's diagonal over its side.
+pub const side_length = 5
+pub const diagonal_length = 7
+
 pub fn step_length(from: Square, to: Square) -> Int {
-  if column_of(from) == column_of(to) or row_of(from) == row_of(to) { 5 } else { 7 }
+  if column_of(from) == column_of(to) or row_of(from) == row_of(to) {
+    side_length
+  } else {
+    diagonal_length
+  }
 }
 
 // Half of a step is on each of its two squares.

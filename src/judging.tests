@@ -1,0 +1,71 @@
+import ./calendar { Weather }
+import ./errands { Outing }
+import ./helpers { at, park_with, squares }
+import ./layout { Layout }
+import ./plan { Feature }
+import ./visitors { Kind, Visitor }
+
+fn outing(kind: Kind, stops: Str) -> Outing {
+  Outing { visitor: Visitor { kind, manners: :polite }, stops: squares(stops), seat: none }
+}
+
+// A park with this feature on the named squares, after one dry day.
+fn after_a_day(feature: Feature, names: Str, outings: [Outing]) -> Park {
+  var grounds = Park()
+  grounds.layout = Layout.of(park_with(feature, names))
+  grounds.pass_day(:january, Weather { is_raining: false, wetness: :dry }, outings)
+  grounds
+}
+
+fn complaints(day: Day) -> List<Complaint> {
+  Complaint.all.filter(complaint => complains(day, day.visits[0], complaint))
+}
+
+test "a hedge that sends people the long way round is complained of, but not by joggers" {
+  hedge = "g1 g2 g3"
+  expect complaints(after_a_day(:hedge, hedge, [outing(:child, "e1 i1")]).diary[0]) == [:detour]
+  expect complaints(after_a_day(:hedge, hedge, [outing(:child, "e3 i3")]).diary[0]) == []
+  expect complaints(after_a_day(:hedge, hedge, [outing(:jogger, "e1 i1")]).diary[0]) == []
+}
+
+test "grown-ups complain of mud that they stepped in, and children don't" (kind: Kind) {
+  var day = copy after_a_day(:lawn, "", [outing(kind, "e3 i3")]).diary[0]
+  day.ground.surfaces[at("g2")] = :mud
+  expect complaints(day) == []
+  day.ground.surfaces[at("g3")] = :mud
+  expect complaints(day).has(:mud) == (kind != :child)
+}
+
+test "someone who had to sit on the lawn complains" {
+  lunch = Outing { ..outing(:commuter, "e3 i3 e3"), seat: at("i3") }
+  expect complaints(after_a_day(:lawn, "", [lunch]).diary[0]) == [:no_seat]
+  expect complaints(after_a_day(:bench, "i3", [lunch]).diary[0]) == []
+}
+
+test "a bed only counts if three people pass right beside it" {
+  passers = each(2, 3)
+  grounds = after_a_day(:bed, "g2 h4 g5", List.filled(passers, outing(:commuter, "e3 i3")))
+  expect inspect(grounds).admired_beds == if passers == 3 { 2 } else { 0 }
+}
+
+test "an inspection counts the blemishes and the contented" {
+  crowd = List.filled(100, outing(:jogger, "e3 g3"))
+    + List.filled(34, Outing { ..outing(:commuter, "e5 f5"), seat: at("f5") })
+  expect inspect(after_a_day(:lawn, "", crowd))
+    == Inspection { blemishes: 3 * 2 + 2 * 1, admired_beds: 0, content_percent: 74 }
+}
+
+test "the marks run from 0 to 100" {
+  expect Inspection { blemishes: 4, admired_beds: 16, content_percent: 100 }.total() == 100
+  expect Inspection { blemishes: 50, admired_beds: 8, content_percent: 85 }.total() == 30 + 10 + 25
+  expect Inspection { blemishes: 900, admired_beds: 0, content_percent: 10 }.total() == 0
+}
+
+test medal_for {
+  44 => none
+  45 => :bronze
+  64 => :bronze
+  65 => :silver
+  79 => :silver
+  80 => :gold
+}
