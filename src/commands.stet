@@ -11,6 +11,7 @@ pub type Command =
   | paths(kind: Kind?, period: Period)
   | follow(kind: Kind, number: Count)
   | errands
+  | judges
   | help
   | quit
 
@@ -41,6 +42,7 @@ pub fn parse(line: Str) -> Command {
     ["follow" | "f", who] => :follow(parse_kind(who), 1)
     ["follow" | "f", who, number] => :follow(parse_kind(who), parse_count(number))
     ["errands" | "e"] => :errands
+    ["judges" | "j"] => :judges
     ["help" | "?"] => :help
     ["quit" | "q"] => :quit
     else => fail Unclear { message: "I don't follow that. Type help for the orders." }

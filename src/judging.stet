@@ -45,7 +45,7 @@ fn is_content(day: Day, visit: Visit) -> Bool {
   not Complaint.all.any(complaint => complains(day, visit, complaint))
 }
 
-const admirers_needed = 3
+pub const admirers_needed = 3
 
 // How many beds were in flower that day, with enough people passing right beside them.
 fn admired_beds(day: Day) -> Int {

@@ -11,6 +11,7 @@ import ./park { Day, Visit }
 import ./plan { Features }
 import ./town { Development }
 import ./turf { Surface }
+import ./verdicts
 import ./visitors { Kind }
 import ./works { Item, Shortage }
 
@@ -36,6 +37,7 @@ pub const help = """
   follow WHO [N]      the route of last month's first such visitor, or the Nth
                       WHO is commuters, joggers or children
   errands             who is going where, and what the town has planned
+  judges              the marks that you would get, and what they are for
   quit                hand in your keys
   """
 
@@ -112,7 +114,7 @@ pub fn last_month(state: Game) -> Text {
   })
 
   rain = days.count(day => day.weather.is_raining).with_noun("rainy day", "rainy days")
-  "{date(state.turn - 1)}: {rain}, {crowds.join(", ")}."
+  "{date(state.turn - 1)}: {rain}, {crowds.join(", ")}.\n  {verdicts.complaints(days)}"
 }
 
 pub fn shed(state: Game) -> Text {

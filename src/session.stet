@@ -4,6 +4,7 @@ import ./game { Game }
 import ./grid { Square }
 import ./layout { CutOff }
 import ./reports
+import ./verdicts
 import ./works { Item, Shortage }
 
 pub type Session { game: Game, pub readonly has_quit: Bool = false }
@@ -30,6 +31,7 @@ fn Session.obey(edit self, command: Command) -> Text {
     :paths(kind, period) => reports.paths(@game, kind, period)
     :follow(kind, number) => reports.follow(@game, kind, number)
     :errands => reports.errand_list(@game)
+    :judges => "{verdicts.verdict(@game)}\n\n{verdicts.criteria}"
     :help => reports.help
     :quit => {
       @has_quit = true
@@ -60,6 +62,7 @@ fn Session.pass_months(edit self, count: Count) -> Text {
   }
 
   lines.push("\n{reports.today(@game)}")
+  if @game.turn % 12 == 0 { lines.push("\n{verdicts.verdict(@game)}") }
   if not @game.is_over() { lines.push(reports.news(@game)) }
   lines.join("\n")
 }

@@ -56,3 +56,10 @@ test "the errands are listed, with those that next July will bring" {
   expect listed.contains("  7/1 commuters  terrace a7 > station v1\n")
   expect listed.contains("Next July, the town opens ")
 }
+
+test "each month's complaints are told, and the judges can be asked at any time" {
+  var play = Session(1)
+  expect play.answer("judges").contains("\n  Lawn     40/40   0 blemishes\n")
+  expect play.answer("next").contains("\n  Complaints: the long way round ")
+  expect play.answer("judges").starts_with("If the competition were today:")
+}
