@@ -26,6 +26,14 @@ pub spec fn Day.has_only_easiest_routes(self) -> Bool {
   }
 }
 
+pub spec fn Day.has_no_step_into_an_obstacle(self) -> Bool {
+  every visit in @visits {
+    every leg in visit.legs {
+      every i in 1..leg.size { @layout.features[leg[i]] is not :hedge | :tree | :pond }
+    }
+  }
+}
+
 pub type Park { pub layout: Layout, pub readonly turf: Turf, pub readonly diary: List<Day> }
   // Wear appears only where someone actually walked.
   claim every square in 0..grid.area {
@@ -35,6 +43,8 @@ pub type Park { pub layout: Layout, pub readonly turf: Turf, pub readonly diary:
   }
   // Each visitor took the easiest route by their own preferences, given the ground that day.
   claim every day in @diary { day.has_only_easiest_routes() }
+  // Nobody ever stepped into a hedge, a tree or the pond.
+  claim every day in @diary { day.has_no_step_into_an_obstacle() }
 
 pub fn Park.new() -> Park { Park { layout: Layout.original(), turf: Turf(), diary: [] } }
 

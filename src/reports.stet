@@ -39,6 +39,10 @@ pub const help = """
   errands             who is going where, and what the town has planned
   judges              the marks that you would get, and what they are for
   quit                hand in your keys
+
+  Gates: Sc School, St Station, Ca Canal, Ma Market, Ch Chapel, Te Terrace.
+  Landmarks: Fo fountain, Ba bandstand, Pl playground, Ki kiosk.
+  They must all stay within reach of each other.
   """
 
 const nobody_yet = "Nobody has come yet. Type next to open the gates."

@@ -2,15 +2,11 @@
 # Plays whole games with the built program, $PROGRAM, in an empty folder.
 set -e
 
-echo 'next 60' | "$PROGRAM" --seed 1 > first
-grep -qF 'June, year 5:' first
-grep -qF 'The five years are up' first
-
-# The same seed gives the same game, and another seed doesn't.
-echo 'next 60' | "$PROGRAM" --seed 1 > again
-cmp first again
-echo 'next 60' | "$PROGRAM" --seed 2 > other
-[ "$(grep 'year 1:' first)" != "$(grep 'year 1:' other)" ]
+# A keeper who does nothing wins nothing.
+echo 'next 60' | "$PROGRAM" --seed 1 > at_once
+grep -qF 'June, year 5:' at_once
+grep -qF 'The five years are up' at_once
+grep -qF 'No medal.' at_once
 
 # The judges call each June, but the competition is held once, and then no more work is done.
 (yes next | head -n 61; echo 'pave e3'; echo 'paths all') | "$PROGRAM" --seed 1 > monthly
@@ -19,5 +15,8 @@ echo 'next 60' | "$PROGRAM" --seed 2 > other
 [ "$(grep -c 'The competition is over' monthly)" = 2 ]
 grep -qF 'Where people walked since you came' monthly
 
-# Going a month at a time makes no difference.
-[ "$(grep -A 5 'THE GARDEN' first)" = "$(grep -A 5 'THE GARDEN' monthly)" ]
+# The same seed gives the same game, even a month at a time, and another seed doesn't.
+[ "$(grep -E 'rainy day|Complaints' at_once)" = "$(grep -E 'rainy day|Complaints' monthly)" ]
+[ "$(grep -B 21 -A 5 'THE GARDEN' at_once)" = "$(grep -B 21 -A 5 'THE GARDEN' monthly)" ]
+echo 'next' | "$PROGRAM" --seed 2 > other
+[ "$(grep 'July, year 1:' at_once)" != "$(grep 'July, year 1:' other)" ]
