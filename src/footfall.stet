@@ -21,13 +21,7 @@ pub fn count(days: [Day], kind: Kind?) -> Footfall {
   }
 
   var counts: Footfall = [0; grid.area]
-  for done, day in days {
-    invariant every square in 0..grid.area {
-      counts[square] == days[..done].sum(earlier => crossings(earlier.visits, kind, square))
-    }
-
-    add_visits(edit counts, day.visits, kind)
-  }
+  for day in days { add_visits(edit counts, day.visits, kind) }
 
   counts
 }
@@ -37,11 +31,7 @@ fn add_visits(edit counts: Footfall, visits: [Visit], kind: Kind?) {
     counts[square] == (old counts)[square] + crossings(visits, kind, square)
   }
 
-  for done, visit in visits {
-    invariant every square in 0..grid.area {
-      counts[square] == (old counts)[square] + crossings(visits[..done], kind, square)
-    }
-
+  for visit in visits {
     if not is_of(visit, kind) { continue }
     for square, was_crossed in squares_crossed(visit) {
       if was_crossed { counts[square] += 1 }

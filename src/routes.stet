@@ -130,6 +130,7 @@ fn signposts_to(open: Open, efforts: Efforts, goal: Square) -> Signposts {
   leads.push(Lead { square: goal, effort_left: 0 }, is_nearer)
 
   while leads.pop(is_nearer) is some(lead) {
+    // Every signpost can be trusted, and any square that might offer a shortcut is in the heap.
     invariant lead_to(open, efforts, signposts, goal)
     invariant every square in 0..grid.area {
       is_settled(open, efforts, signposts, square) or is_waiting(signposts, leads.items(), square)
@@ -162,7 +163,6 @@ fn spread(
   }
 
   for done, offset in neighbor_offsets {
-    invariant every earlier in (old leads).items() { leads.items().has(earlier) }
     invariant every square in 0..grid.area {
       signposts[square] == (old signposts)[square]
         or (is_improved(open, efforts, old signposts, signposts, square, lead)

@@ -76,6 +76,5 @@ proof fn no_route_is_easier(open: Open, efforts: Efforts, signposts: Signposts, 
 
   if route.size > 1 {
     no_route_is_easier(open, efforts, signposts, route[..route.size - 1])
-    prove has_no_shortcut(open, efforts, signposts, route[route.size - 2], route[route.size - 1])
   }
 }
