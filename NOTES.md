@@ -14,3 +14,26 @@ The spec is a short brief, so these are decisions that the owner may want to cha
 5. I can't place what I haven't got, and an order that's refused costs me nothing.
 6. The maps show where people really went.
 7. The competition is judged after exactly five years, and the same seed and orders give the same game.
+
+## Other rules that a player would notice
+- A year runs from July to June, and the judges give trial marks each June before the last.
+- People step in eight directions, but not diagonally past the corner of a hedge, a tree or the pond.
+- Beds and benches put people off but don't block them, so they never count as a fence.
+- Everyone finds the ground as it was in the morning. The day's wear shows the next day.
+- Wet lawn wears faster than dry, and a flower bed faster still. A bed that's worn thin is trampled,
+  and is walked like worn lawn until it recovers.
+- Bare lawn is mud when the ground is damp or soaked, and thin lawn when it's soaked.
+- Grass mends fastest in spring, and not at all in December or January, or under a slab or a bench.
+  Covering a worn patch hides it, but the wear is still there when the cover is lifted.
+- The shed starts with 6 slabs, 6 hedges, 1 bench and 4 beds. One more thing comes each month: in a
+  year, 6 slabs, 3 beds, 2 hedges and a bench.
+- An order is done whole or refused whole. Whatever it replaces goes back to the shed, and it passes
+  over gates, landmarks, trees and the pond. No work can be done after the competition.
+- People only eat out when the ground is dry. Each picks a free bench that they can reach, or else a
+  spot on the lawn. A bench seats one person a day.
+- Rain keeps about half the joggers and children at home. The keeper's work never changes who comes.
+- Each July after the first, the town opens something that adds errands. The seed decides the order.
+- Grown-ups complain of stepping in mud, and of finding no bench. Commuters and children complain of
+  a walk that's over a quarter longer than it would be in an empty field.
+- Orders may be in either case, and `next`, `map`, `paths`, `follow`, `errands`, `judges` and `quit`
+  may be cut to their first letter. Blank lines are ignored, and the end of input ends the game.
