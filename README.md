@@ -11,7 +11,7 @@ of orders replays a game:
 
     printf 'next 3\npave q6-u2\nbed b6-e6\nnext\n' | tmp/grass --seed 1
 
-That ends with:
+That game's fourth month goes like this:
 
     October, year 1: 5 rainy days, 423 commuters, 62 joggers, 134 children.
       Complaints: muddy shoes 1, the long way round 7, no bench 49.
