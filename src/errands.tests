@@ -1,4 +1,3 @@
-import arrays
 import ./helpers { at, park_with, squares }
 
 const fine = Weather { is_raining: false, wetness: :dry }
@@ -26,7 +25,11 @@ test "nobody makes for a bench or lawn that's hedged off" (seed: u32) {
 }
 
 test "with nowhere else to sit, people sit by the fountain" {
-  paved = arrays.map(plan.original, feature => if feature == :lawn { :paving } else { feature })
+  var paved = plan.original
+  for edit feature in paved {
+    if feature == :lawn { feature = :paving }
+  }
+
   expect seats(Layout.of(paved), fine, 1).all(seat => seat == Place.fountain.square())
 }
 

@@ -1,5 +1,4 @@
 // A layout of the park that the public can get around. There's no way to make any other kind.
-import arrays
 import ./grid { Square }
 import ./plan { Feature, Features, Place }
 import ./routes { Open }
@@ -22,7 +21,13 @@ pub table is_open(feature: Feature) -> Bool {
   :hedge or :tree or :pond                        => false
 }
 
-pub fn open_squares(features: Features) -> Open { arrays.map(features, is_open) }
+pub fn open_squares(features: Features) -> Open {
+  claim every square in 0..grid.area { result[square] == is_open(features[square]) }
+
+  var open: Open = [false; grid.area]
+  for square, feature in features { open[square] = is_open(feature) }
+  open
+}
 
 pub data CutOff { from: Place, to: Place }
 

@@ -1,10 +1,9 @@
 // The park from day to day. This is the only code that changes its turf.
-import arrays
 import ./calendar { Month, Weather, Wetness }
 import ./errands { Outing }
 import ./grid { Square }
 import ./layout { Layout }
-import ./turf { Turf }
+import ./turf { Surface, Turf }
 import ./visitors { Ground, Leg }
 
 pub data Visit { outing: Outing, legs: List<Leg> }
@@ -55,12 +54,12 @@ pub fn Park.ground(self, wetness: Wetness) -> Ground {
         == turf.surface_of(@layout.features[square], @turf.wear[square], wetness)
   }
 
-  Ground {
-    open: layout.open_squares(@layout.features),
-    surfaces: arrays.filled_by(
-      square => turf.surface_of(@layout.features[square], @turf.wear[square], wetness)
-    ),
+  var surfaces: [Surface; grid.area] = [:grass; grid.area]
+  for square, feature in @layout.features {
+    surfaces[square] = turf.surface_of(feature, @turf.wear[square], wetness)
   }
+
+  Ground { open: layout.open_squares(@layout.features), surfaces }
 }
 
 // Everyone finds the ground as it was in the morning, so the order that they come in doesn't

@@ -1,5 +1,4 @@
 // The park as the keeper finds it: its gates and landmarks, and what stands on each square.
-import arrays
 import ./grid { Square }
 
 // The places that errands lead between. `mark` is the place's letter in the drawing below.
@@ -36,7 +35,13 @@ const drawing = [
   "TT.H........M.....T.....TT",
 ]
 
-pub const original: Features = arrays.filled_by(square => drawn_at(square))
+pub const original: Features = read_drawing()
+
+fn read_drawing() -> Features {
+  var features: Features = [:lawn; grid.area]
+  for square in 0..grid.area { features[square] = drawn_at(square) }
+  features
+}
 
 fn drawn_at(square: Square) -> Feature {
   match drawing[grid.row_of(square)][grid.column_of(square)] {

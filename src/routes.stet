@@ -1,5 +1,4 @@
 // Finds the easiest route between two squares.
-import arrays
 import ./grid { Square, column_of, row_of }
 
 part proofs/routes
@@ -99,7 +98,12 @@ pub const level: Efforts = [1; grid.area]
 
 // For each square, whether there's any way from it to the goal.
 pub fn squares_reaching(open: Open, goal: Square) -> [Bool; grid.area] {
-  arrays.map(signposts_to(open, level, goal), signpost => signpost is not none)
+  var reaching = [false; grid.area]
+  for square, signpost in signposts_to(open, level, goal) {
+    reaching[square] = signpost is not none
+  }
+
+  reaching
 }
 
 // Which way to go from a square, and how hard the rest of the way is.

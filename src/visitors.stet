@@ -1,5 +1,4 @@
 // Who comes to the park, what they like underfoot, and the way that they choose.
-import arrays
 import ./grid { Square }
 import ./routes { Effort, Efforts, Open }
 import ./turf { Surface }
@@ -80,7 +79,9 @@ pub data Ground { open: Open, surfaces: [Surface; grid.area] }
 pub fn Visitor.efforts(self, ground: Ground) -> Efforts {
   claim every square in 0..grid.area { result[square] == @effort(ground.surfaces[square]) }
 
-  arrays.map(ground.surfaces, surface => @effort(surface))
+  var efforts = routes.level
+  for square, surface in ground.surfaces { efforts[square] = @effort(surface) }
+  efforts
 }
 
 // The squares walked from one stop of an errand to the next, including both.
