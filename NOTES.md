@@ -7,7 +7,7 @@ The spec is a short brief, so these are decisions that the owner may want to cha
   must too. Lawn and benches may be hedged off.
 
 ## Rules that must always hold
-1. The lawn only wears where someone really walked.
+1. The lawn only wears where someone really walked, and every step on it wears it.
 2. Every visitor takes the easiest route by their own preferences, given the ground that day.
 3. Every gate can be reached from every other, whatever I plant.
 4. A worn patch is easier to walk than fresh grass, until rain turns it to mud.
@@ -20,6 +20,7 @@ The spec is a short brief, so these are decisions that the owner may want to cha
 - People step in eight directions, but not diagonally past the corner of a hedge, a tree or the pond.
 - Beds and benches put people off but don't block them, so they never count as a fence.
 - Everyone finds the ground as it was in the morning. The day's wear shows the next day.
+- A stop partway through an errand, such as a picnic spot, is trodden twice: on arriving and on leaving.
 - Wet lawn wears faster than dry, and a flower bed faster still. A bed that's worn thin is trampled,
   and is walked like worn lawn until it recovers.
 - Bare lawn is mud when the ground is damp or soaked, and thin lawn when it's soaked.

@@ -19,6 +19,11 @@ pub spec fn Day.saw_feet_on(self, square: Square) -> Bool {
   }
 }
 
+// A stop partway through an errand counts twice, since it ends one leg and begins the next.
+pub spec fn Day.steps_on(self, square: Square) -> Int {
+  @visits.sum(visit => visit.legs.sum(leg => turf.steps_on(leg, square)))
+}
+
 pub spec fn Day.has_only_easiest_routes(self) -> Bool {
   every visit in @visits {
     visit.outing.visitor.takes_easiest(@ground, visit.outing.stops, visit.legs)
@@ -68,12 +73,31 @@ pub fn Park.pass_day(edit self, month: Month, weather: Weather, outings: [Outing
   claim @layout == old @layout
   claim @diary.size == old @diary.size + 1 and (old @diary).is_prefix_of(@diary)
   claim @diary.last() is some(today)
+    and today.weather == weather
     and today.layout == @layout
     and today.ground == (old self).ground(weather.wetness)
     and today.visits.map(visit => visit.outing) == outings
     and every square in 0..grid.area {
       if @turf.wear[square] > (old @turf).wear[square] { today.saw_feet_on(square) }
     }
+
+  // The grass grows, and then every step of every errand wears it.
+  claim @diary.last() is some(today) and every square, feature in @layout.features {
+    @turf.wear[square] == turf.trodden(
+      turf.mended((old @turf).wear[square], feature, month),
+      today.steps_on(square),
+      feature,
+      weather.wetness,
+    )
+  }
+
+  // Whatever the rates are, nobody crosses the lawn or a bed without leaving a mark.
+  claim @diary.last() is some(today) and every square, feature in @layout.features {
+    if feature is :lawn | :bed and today.saw_feet_on(square) {
+      @turf.wear[square] > turf.mended((old @turf).wear[square], feature, month)
+        or @turf.wear[square] == turf.max_wear
+    }
+  }
 
   ground = @ground(weather.wetness)
   visits = outings.map(outing => Visit { outing, legs: outing.visitor.walk(ground, outing.stops) })
@@ -86,6 +110,11 @@ pub fn Park.pass_day(edit self, month: Month, weather: Weather, outings: [Outing
 fn tread_routes(edit worn: Turf, day: Day) {
   claim every square in 0..grid.area {
     if worn.wear[square] != (old worn).wear[square] { day.saw_feet_on(square) }
+  }
+
+  claim every square, feature in day.layout.features {
+    worn.wear[square]
+      == turf.trodden((old worn).wear[square], day.steps_on(square), feature, day.weather.wetness)
   }
 
   for visit in day.visits {

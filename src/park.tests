@@ -52,3 +52,11 @@ test "a hedge turns people aside, and the lawn under it is spared" {
   cross(edit park, :child, "e2 j2", :dry, 1)
   expect squares("g1 g2 g3 g4").map(square => park.turf.wear[square]) == [0, 0, 0, 9]
 }
+
+test "every leg of an errand wears the lawn, and a stop on the way is trodden twice" {
+  var park = Park()
+  cross(edit park, :commuter, "e3 g3 g5 i5", :dry, 1)
+  walked = squares("e3 f3 g3 g4 g5 h5 i5")
+  expect worn_squares(park) == walked
+  expect walked.map(square => park.turf.wear[square]) == [9, 9, 18, 9, 18, 9, 9]
+}

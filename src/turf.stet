@@ -3,7 +3,7 @@ import ./calendar { Month, Wetness }
 import ./grid { Square }
 import ./plan { Feature, Features }
 
-const max_wear = 1000
+pub const max_wear = 1000
 pub type Wear = Int where 0 <= it <= max_wear
 
 // Wear belongs to the ground, and not to what's on it, so covering a patch up doesn't mend it.
@@ -48,7 +48,19 @@ table wear_from_a_step(feature: Feature, wetness: Wetness) -> Size {
   _     | _       => 0
 }
 
+// A square's wear after so many steps on it.
+pub spec fn trodden(wear: Int, steps: Int, feature: Feature, wetness: Wetness) -> Int {
+  min(wear + steps * wear_from_a_step(feature, wetness), max_wear)
+}
+
+pub spec fn steps_on(route: [Square], square: Square) -> Int { route.count(step => step == square) }
+
 pub fn Turf.tread(edit self, route: [Square], features: Features, wetness: Wetness) {
+  claim every square in 0..grid.area {
+    @wear[square]
+      == trodden((old @wear)[square], steps_on(route, square), features[square], wetness)
+  }
+
   claim every square in 0..grid.area {
     if not route.has(square) { @wear[square] == (old @wear)[square] }
   }
@@ -63,8 +75,16 @@ pub fn Turf.tread(edit self, route: [Square], features: Features, wetness: Wetne
   }
 }
 
-// A day's growth. Nothing grows under a slab or a bench.
+// A square's wear after a day's growth. Nothing grows under a slab or a bench.
+pub spec fn mended(wear: Int, feature: Feature, month: Month) -> Int {
+  if feature is :paving | :bench { wear } else { max(wear - month.growth, 0) }
+}
+
 pub fn Turf.regrow(edit self, features: Features, month: Month) {
+  claim every square in 0..grid.area {
+    @wear[square] == mended((old @wear)[square], features[square], month)
+  }
+
   claim every square in 0..grid.area { @wear[square] <= (old @wear)[square] }
 
   for square, feature in features {

@@ -14,6 +14,17 @@ test surface_of {
   :paving, 1000, :soaked => :paving
 }
 
+test wear_from_a_step {
+  :lawn, :dry             => 3
+  :lawn, :damp            => 4
+  :lawn, :soaked          => 6
+  :bed, :dry              => 15
+  :bed, :soaked           => 15
+  :paving, :soaked        => 0
+  :bench, :soaked         => 0
+  :place(:kiosk), :soaked => 0
+}
+
 test "feet wear wet lawn faster than dry, flowers fastest, and paving not at all" {
   features = park_with(:bed, "c3")
   var turf = Turf()
