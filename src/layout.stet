@@ -51,8 +51,20 @@ pub fn Layout.original() -> Layout {
   Layout.of(plan.original) catch _ { panic("the park as it's drawn is connected") }
 }
 
-// The squares with this feature that the public can get to.
+// Whether the public can get to a square. Any place would do for the fountain, since they're all
+// connected.
+pub spec fn Layout.is_within_reach(self, square: Square) -> Bool {
+  routes.can_reach(open_squares(@features), square, Place.fountain.square())
+}
+
+// The squares with this feature that the public can get to, in reading order.
 pub fn Layout.reachable(self, feature: Feature) -> List<Square> {
+  claim every square in 0..grid.area {
+    result.has(square) == (@features[square] == feature and @is_within_reach(square))
+  }
+
+  claim every i in 1..result.size { result[i - 1] < result[i] }
+
   is_reached = routes.squares_reaching(open_squares(@features), Place.fountain.square())
   var found = List<Square>()
   for square in 0..grid.area {

@@ -62,8 +62,36 @@ pub spec fn is_easiest(
   }
 }
 
+// A List's size has a limit and a Way's has none, so any two ways can be joined.
+pub spec data Way { squares: List<Square> }
+
 pub spec fn can_reach(open: Open, from: Square, to: Square) -> Bool {
-  any route: List<Square> { is_route(open, route, from, to) }
+  any way: Way { is_route(open, way.squares, from, to) }
+}
+
+// Anyone can go back the way that they came.
+pub proof fn can_return(open: Open, from: Square, to: Square) {
+  require can_reach(open, from, to)
+  claim can_reach(open, to, from)
+
+  prove every way: Way {
+    if is_route(open, way.squares, from, to) { can_reach(open, to, from) }
+  } by {
+    reaches_by(open, Way { squares: way.squares.reversed() }, to, from)
+  }
+}
+
+// Two squares with a way to the same place have a way to each other.
+pub proof fn can_go_by(open: Open, from: Square, via: Square, to: Square) {
+  require can_reach(open, from, via), can_reach(open, to, via)
+  claim can_reach(open, from, to)
+
+  can_return(open, to, via)
+  prove every there: Way {
+    if is_route(open, there.squares, from, via) { can_reach(open, from, to) }
+  } by {
+    can_carry_on(open, there.squares, from, via, to)
+  }
 }
 
 pub fn easiest_route(open: Open, efforts: Efforts, from: Square, to: Square) -> List<Square>? {
@@ -79,6 +107,7 @@ pub fn easiest_route(open: Open, efforts: Efforts, from: Square, to: Square) -> 
     no_route_is_easier(open, efforts, signposts, other)
   }
 
+  proof signposts_mark_the_ways(open, efforts, signposts, from, to)
   start = try signposts[from]
   var route: List<Square> = [from], here = from
   while here != to {
@@ -98,11 +127,17 @@ pub const level: Efforts = [1; grid.area]
 
 // For each square, whether there's any way from it to the goal.
 pub fn squares_reaching(open: Open, goal: Square) -> [Bool; grid.area] {
-  var reaching = [false; grid.area]
-  for square, signpost in signposts_to(open, level, goal) {
-    reaching[square] = signpost is not none
+  claim every square in 0..grid.area { result[square] == can_reach(open, square, goal) }
+
+  signposts = signposts_to(open, level, goal)
+  prove every square in 0..grid.area {
+    (signposts[square] is not none) == can_reach(open, square, goal)
+  } by {
+    signposts_mark_the_ways(open, level, signposts, square, goal)
   }
 
+  var reaching = [false; grid.area]
+  for square, signpost in signposts { reaching[square] = signpost is not none }
   reaching
 }
 

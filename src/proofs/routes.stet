@@ -78,3 +78,47 @@ proof fn no_route_is_easier(open: Open, efforts: Efforts, signposts: Signposts, 
     no_route_is_easier(open, efforts, signposts, route[..route.size - 1])
   }
 }
+
+proof fn reaches_by(open: Open, way: Way, from: Square, to: Square) {
+  require is_route(open, way.squares, from, to)
+  claim can_reach(open, from, to)
+}
+
+// A route can be joined to any that starts where it ends.
+proof fn can_carry_on(open: Open, there: [Square], from: Square, via: Square, to: Square) {
+  require is_route(open, there, from, via), can_reach(open, via, to)
+  claim can_reach(open, from, to)
+
+  prove every onward: Way {
+    if is_route(open, onward.squares, via, to) { can_reach(open, from, to) }
+  } by {
+    reaches_by(open, Way { squares: there + onward.squares[1..] }, from, to)
+  }
+}
+
+// Once the search is done, a square has a signpost just when there's a way from it to the goal.
+proof fn signposts_mark_the_ways(
+  open: Open,
+  efforts: Efforts,
+  signposts: Signposts,
+  from: Square,
+  goal: Square,
+) {
+  require lead_to(open, efforts, signposts, goal)
+  require every square in 0..grid.area { is_settled(open, efforts, signposts, square) }
+  claim (signposts[from] is not none) == can_reach(open, from, goal)
+  decreases signposts[from]?.effort_left else 0
+
+  if from == goal {
+    reaches_by(open, Way { squares: [goal] }, from, goal)
+  } else if signposts[from] is some(post) {
+    signposts_mark_the_ways(open, efforts, signposts, post.next, goal)
+    can_carry_on(open, [from, post.next], from, post.next, goal)
+  } else {
+    prove every way: Way {
+      if is_route(open, way.squares, from, goal) { signposts[from] is not none }
+    } by {
+      no_route_is_easier(open, efforts, signposts, way.squares)
+    }
+  }
+}
