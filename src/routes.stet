@@ -6,8 +6,10 @@ part proofs/routes
 // Which squares can be walked on at all.
 pub type Open = [Bool; grid.area]
 
+const max_effort = 1000
+
 // How much one visitor minds crossing each square.
-pub type Effort = Int where 1 <= it <= 1000
+pub type Effort = Int where 1 <= it <= max_effort
 pub type Efforts = [Effort; grid.area]
 
 // A step goes to one of the eight neighbors. A diagonal one needs the squares on both sides of it
@@ -97,6 +99,8 @@ pub proof fn can_go_by(open: Open, from: Square, via: Square, to: Square) {
 pub fn easiest_route(open: Open, efforts: Efforts, from: Square, to: Square) -> List<Square>? {
   claim if result is some(route) { is_easiest(open, efforts, route, from, to) }
   claim (result is not none) == can_reach(open, from, to)
+  claim never panics
+  claim terminates
 
   signposts = signposts_to(open, efforts, to)
   prove every other: List<Square> {
@@ -114,6 +118,8 @@ pub fn easiest_route(open: Open, efforts: Efforts, from: Square, to: Square) -> 
     invariant is_route(open, route, from, here)
     invariant signposts[here] is some(post)
       and effort_of(efforts, route) + post.effort_left <= start.effort_left
+      and route.size + post.effort_left <= start.effort_left + 1
+    decreases effort_from(signposts[here])
 
     signpost = signposts[here] else panic("a signpost only points to another")
     here = signpost.next
@@ -163,6 +169,9 @@ const neighbor_offsets = [
 fn signposts_to(open: Open, efforts: Efforts, goal: Square) -> Signposts {
   claim lead_to(open, efforts, result, goal)
   claim every square in 0..grid.area { is_settled(open, efforts, result, square) }
+  claim are_bounded(result)
+  claim never panics
+  claim terminates
 
   var signposts: Signposts = [none; grid.area], leads = Heap<Lead>()
   signposts[goal] = Signpost { next: goal, effort_left: 0 }
@@ -174,6 +183,10 @@ fn signposts_to(open: Open, efforts: Efforts, goal: Square) -> Signposts {
     invariant every square in 0..grid.area {
       is_settled(open, efforts, signposts, square) or is_waiting(signposts, leads.items(), square)
     }
+
+    // Each turn reaches a new square, finds an easier way from an old one, or uses up a lead.
+    invariant are_bounded(signposts)
+    decreases (unreached(signposts), total_effort(signposts), leads.items().size)
 
     // A lead is out of date if an easier way from its square has been found since.
     if signposts[lead.square] is some(signpost) and signpost.effort_left == lead.effort_left {
@@ -193,6 +206,11 @@ fn spread(
   lead: Lead,
 ) {
   proved require signposts[lead.square] is some(post) and post.effort_left == lead.effort_left
+  proved require are_bounded(signposts)
+  claim are_bounded(signposts)
+  claim has_advanced(old signposts, signposts)
+    or (signposts == old signposts and leads.items() == (old leads).items())
+  claim never panics
   claim is_settled(open, efforts, signposts, lead.square)
   claim every earlier in (old leads).items() { leads.items().has(earlier) }
   claim every square in 0..grid.area {
@@ -202,6 +220,9 @@ fn spread(
   }
 
   for done, offset in neighbor_offsets {
+    invariant are_bounded(signposts)
+    invariant has_advanced(old signposts, signposts)
+      or (signposts == old signposts and leads.items() == (old leads).items())
     invariant every square in 0..grid.area {
       signposts[square] == (old signposts)[square]
         or (is_improved(open, efforts, old signposts, signposts, square, lead)

@@ -65,6 +65,26 @@ spec fn is_improved(
     and (before[square] is not some(earlier) or post.effort_left < earlier.effort_left)
 }
 
+spec fn effort_from(signpost: Signpost?) -> Int { max(signpost?.effort_left else 0, 0) }
+
+spec fn total_effort(signposts: Signposts) -> Int { signposts.sum(post => effort_from(post)) }
+
+spec fn unreached(signposts: Signposts) -> Int { signposts.count(post => post is none) }
+
+spec fn has_advanced(before: Signposts, after: Signposts) -> Bool {
+  unreached(after) < unreached(before)
+    or (unreached(after) == unreached(before) and total_effort(after) < total_effort(before))
+}
+
+// Each square that's reached adds at most the hardest step there is, so no effort can overflow.
+spec fn are_bounded(signposts: Signposts) -> Bool {
+  every square in 0..grid.area {
+    if signposts[square] is some(post) {
+      0 <= post.effort_left <= diagonal_length * 2 * max_effort * (grid.area - unreached(signposts))
+    }
+  }
+}
+
 // Once every square is settled, no route can beat the signposts.
 proof fn no_route_is_easier(open: Open, efforts: Efforts, signposts: Signposts, route: [Square]) {
   require every square in 0..grid.area { is_settled(open, efforts, signposts, square) }
@@ -107,7 +127,7 @@ proof fn signposts_mark_the_ways(
   require lead_to(open, efforts, signposts, goal)
   require every square in 0..grid.area { is_settled(open, efforts, signposts, square) }
   claim (signposts[from] is not none) == can_reach(open, from, goal)
-  decreases signposts[from]?.effort_left else 0
+  decreases effort_from(signposts[from])
 
   if from == goal {
     reaches_by(open, Way { squares: [goal] }, from, goal)
