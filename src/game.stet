@@ -39,6 +39,8 @@ pub fn Game.is_over(self) -> Bool { @turn == months }
 
 pub fn Game.pass_month(edit self) {
   require not @is_over()
+  claim never panics except [Stock.receive]
+  claim terminates
   claim @turn == old @turn + 1
   claim @park.diary.size == old @park.diary.size + month_of(old @turn).days
 

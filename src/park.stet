@@ -21,6 +21,8 @@ pub spec fn Day.saw_feet_on(self, square: Square) -> Bool {
 
 // A stop partway through an errand counts twice, since it ends one leg and begins the next.
 pub spec fn Day.steps_on(self, square: Square) -> Int {
+  claim result >= 0 and (result > 0) == @saw_feet_on(square)
+
   @visits.sum(visit => visit.legs.sum(leg => turf.steps_on(leg, square)))
 }
 
@@ -70,6 +72,8 @@ pub fn Park.ground(self, wetness: Wetness) -> Ground {
 // Everyone finds the ground as it was in the morning, so the order that they come in doesn't
 // matter.
 pub fn Park.pass_day(edit self, month: Month, weather: Weather, outings: [Outing]) {
+  proved require every outing in outings { outing.can_be_run(@layout) }
+  claim never panics
   claim @layout == old @layout
   claim @diary.size == old @diary.size + 1 and (old @diary).is_prefix_of(@diary)
   claim @diary.last() is some(today)
@@ -100,6 +104,11 @@ pub fn Park.pass_day(edit self, month: Month, weather: Weather, outings: [Outing
   }
 
   ground = @ground(weather.wetness)
+  prove ground.open == layout.open_squares(@layout.features)
+  prove every outing in outings { visitors.can_walk(ground.open, outing.stops) } by {
+    outing.has_a_way(@layout)
+  }
+
   visits = outings.map(outing => Visit { outing, legs: outing.visitor.walk(ground, outing.stops) })
   today = Day { weather, layout: @layout, ground, visits }
   @turf.regrow(@layout.features, month)

@@ -50,6 +50,8 @@ table wear_from_a_step(feature: Feature, wetness: Wetness) -> Size {
 
 // A square's wear after so many steps on it.
 pub spec fn trodden(wear: Int, steps: Int, feature: Feature, wetness: Wetness) -> Int {
+  claim if steps > 0 and feature is :lawn | :bed { result > wear or result == max_wear }
+
   min(wear + steps * wear_from_a_step(feature, wetness), max_wear)
 }
 

@@ -93,9 +93,14 @@ pub spec fn Visitor.takes_easiest(self, ground: Ground, stops: [Square], legs: [
   }
 }
 
-// The caller sees to it that each stop can be reached.
+// There's somewhere to start, and a way from each stop to the next.
+pub spec fn can_walk(open: Open, stops: [Square]) -> Bool {
+  stops.size > 0 and every i in 1..stops.size { routes.can_reach(open, stops[i - 1], stops[i]) }
+}
+
 pub fn Visitor.walk(self, ground: Ground, stops: [Square]) -> List<Leg> {
-  require stops.size > 0
+  proved require can_walk(ground.open, stops)
+  claim never panics
   claim @takes_easiest(ground, stops, result)
 
   efforts = @efforts(ground)
