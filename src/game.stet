@@ -4,6 +4,7 @@ import ./calendar { Month, Weather }
 import ./errands
 import ./grid { Square }
 import ./park { Day, Park }
+import ./plan
 import ./town { Town }
 import ./works { Item, Stock }
 
@@ -16,6 +17,19 @@ pub type Turn = Int where 0 <= it <= months
 pub fn month_of(turn: Turn) -> Month { Month.all[turn % 12] }
 pub fn year_of(turn: Turn) -> Int { turn / 12 + 1 }
 
+// How many of an item the council has sent. It sends nothing after the last month.
+spec fn delivered(item: Item, turn: Turn) -> Int {
+  claim 0 <= result <= turn
+
+  if turn == 0 { return 0 }
+  is_due = turn < months and works.delivery(month_of(turn)) == item
+  delivered(item, turn - 1) + if is_due { 1 } else { 0 }
+}
+
+spec fn days_before(turn: Turn) -> Int {
+  365 * (turn / 12) + Month.all[..turn % 12].sum(month => month.days)
+}
+
 pub type Game {
   pub readonly park: Park,
   pub readonly turn: Turn,
@@ -26,6 +40,17 @@ pub type Game {
 }
   // The park never holds more of anything than the keeper has been given.
   claim @stock.covers(@park.layout.features)
+  // The keeper owns what was in the park and the shed on the first day, and what's been sent since.
+  claim every item in Item.all {
+    @stock.owns(item)
+      == works.count_placed(plan.original, item) + item.spare + delivered(item, @turn)
+  }
+  // Gates, landmarks, trees and the pond stay where they were drawn.
+  claim every square, drawn in plan.original {
+    if drawn is :tree | :pond | :place(_) { @park.layout.features[square] == drawn }
+  }
+  // The diary has every day of every month so far.
+  claim @park.diary.size == days_before(@turn)
 
 pub fn Game.new(seed: u64) -> Game {
   weather = Weather { is_raining: false, wetness: :dry }
@@ -35,14 +60,20 @@ pub fn Game.new(seed: u64) -> Game {
   Game { park: fresh, turn: 0, weather, town: planned, stock: Stock(fresh.layout.features), rng }
 }
 
-pub fn Game.is_over(self) -> Bool { @turn == months }
+pub fn Game.is_over(self) -> Bool {
+  // The competition comes after exactly five years.
+  claim if result { @park.diary.size == 5 * 365 } else { @park.diary.size < 5 * 365 }
+
+  @turn == months
+}
 
 pub fn Game.pass_month(edit self) {
   require not @is_over()
-  claim never panics except [Stock.receive]
+  claim never panics
   claim terminates
   claim @turn == old @turn + 1
   claim @park.diary.size == old @park.diary.size + month_of(old @turn).days
+  claim @park.layout == old @park.layout and (old @park.diary).is_prefix_of(@park.diary)
 
   month = month_of(@turn)
   to_run = @town.errands_in(year_of(@turn))
@@ -57,7 +88,11 @@ pub fn Game.pass_month(edit self) {
   if @turn < months { @stock.receive(works.delivery(month_of(@turn))) }
 }
 
-pub fn Game.in_shed(self, item: Item) -> Int { @stock.in_shed(@park.layout.features, item) }
+pub fn Game.in_shed(self, item: Item) -> Int {
+  claim result >= 0
+
+  @stock.in_shed(@park.layout.features, item)
+}
 
 // Puts an item on each square, or with none, puts the lawn back.
 pub fn Game.rearrange(edit self, squares: [Square], item: Item?) {
@@ -66,11 +101,16 @@ pub fn Game.rearrange(edit self, squares: [Square], item: Item?) {
   // An order that's refused changes nothing, and no order wears or mends the ground.
   claim if fails { identical(self, old self) }
   claim @park.turf == old @park.turf and @stock == old @stock and @turn == old @turn
+  claim if succeeds {
+    works.is_as_ordered(old @park.layout.features, @park.layout.features, squares, item)
+  }
 
   @park.layout = works.rearranged(@park.layout, @stock, squares, item)
 }
 
 // The days of the month that has just ended. There are none at the start of the game.
 pub fn Game.last_month(self) -> [Day] {
+  claim identical(result, @park.diary[days_before(max(@turn - 1, 0))..])
+
   @park.diary.last_items(if @turn == 0 { 0 } else { month_of(@turn - 1).days })
 }

@@ -35,11 +35,16 @@ pub type Stock { owned: [Int; 4] }
 
 pub fn Stock.new(features: Features) -> Stock {
   claim result.covers(features)
+  claim every item in Item.all {
+    result.owns(item) == count_placed(features, item) + item.spare
+  }
 
   var owned = [0; 4]
   for item in Item.all { owned[Int(item)] = count_placed(features, item) + item.spare }
   Stock { owned }
 }
+
+pub spec fn Stock.owns(self, item: Item) -> Int { @owned[Int(item)] }
 
 pub fn Stock.in_shed(self, features: Features, item: Item) -> Int {
   @owned[Int(item)] - count_placed(features, item)
@@ -53,18 +58,35 @@ pub fn Stock.receive(edit self, item: Item) { @owned[Int(item)] += 1 }
 
 pub data Shortage { item: Item, missing: Int }
 
+// `after` is `before` with the whole of an order carried out, and nothing else changed.
+pub spec fn is_as_ordered(
+  before: Features,
+  after: Features,
+  squares: [Square],
+  item: Item?,
+) -> Bool {
+  every square in 0..grid.area {
+    after[square]
+      == if squares.has(square) and before[square] is not :tree | :pond | :place(_) {
+        item?.feature else :lawn
+      } else {
+        before[square]
+      }
+  }
+}
+
 // Puts an item on each square, or with none, puts the lawn back. Whatever it replaces goes back to
 // the shed, and squares that can't be changed are passed over.
 pub fn rearranged(before: Layout, stock: Stock, squares: [Square], item: Item?) -> Layout {
   claim if succeeds { stock.covers(result.features) }
   claim if succeeds {
-    every square in 0..grid.area {
-      result.features[square]
-        == if squares.has(square) and can_change(before.features[square]) {
-          item?.feature else :lawn
-        } else {
-          before.features[square]
-        }
+    is_as_ordered(before.features, result.features, squares, item)
+  }
+
+  // An order is only refused for a shortage, or for cutting a place off.
+  claim every wanted: Features {
+    if is_as_ordered(before.features, wanted, squares, item) {
+      succeeds == (stock.covers(wanted) and layout.is_connected(wanted))
     }
   }
 

@@ -34,3 +34,7 @@ test "gates, landmarks, trees and the pond stay as they are" (item: Item?) {
 test "hedges that would shut a gate in are refused" {
   expect work(Layout.original(), "d1 e2 f1", :hedge) fails layout.CutOff { from: :school, .. }
 }
+
+test "a year brings 6 slabs, 2 hedges, a bench and 3 beds" {
+  expect Item.all.map(item => Month.all.count(month => delivery(month) == item)) == [6, 2, 1, 3]
+}
