@@ -29,6 +29,20 @@ pub fn open_squares(features: Features) -> Open {
   open
 }
 
+// What a way through the park is made of, in terms that share nothing with the search. Nobody
+// jumps, leaves by one side to come in at the other, or touches an obstacle, even at its corner.
+pub proof fn steps_are_fair(features: Features, from: Square, to: Square) {
+  spec across = from % grid.width - to % grid.width
+  spec down = from / grid.width - to / grid.width
+  claim routes.can_step(open_squares(features), from, to)
+    == (from != to
+      and -1 <= across <= 1
+      and -1 <= down <= 1
+      and every square in [from, to, from - across, to + across] {
+        features[square] is not :hedge | :tree | :pond
+      })
+}
+
 pub data CutOff { from: Place, to: Place }
 
 pub fn Layout.of(features: Features) -> Layout {

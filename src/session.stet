@@ -1,4 +1,5 @@
-// Answers each line that the player types. This uses no ports.
+// Answers each line that the player types. This uses no ports, so a game depends only on its
+// seed and its orders.
 import ./commands { Command, Count, Unclear }
 import ./game { Game }
 import ./grid { Square }
@@ -9,20 +10,32 @@ import ./works { Item, Shortage }
 
 pub type Session { game: Game, pub readonly has_quit: Bool = false }
 
-pub fn Session.new(seed: u64) -> Session { Session { game: Game(seed) } }
+pub fn Session.new(seed: u64) -> Session uses nothing { Session { game: Game(seed) } }
 
-pub fn Session.opening(self) -> Text { "{reports.welcome}\n\n{reports.today(@game)}" }
+pub fn Session.opening(self) -> Text uses nothing { "{reports.welcome}\n\n{reports.today(@game)}" }
 
-pub fn Session.prompt(self) -> Text {
+pub fn Session.prompt(self) -> Text uses nothing {
   if @game.is_over() { return "-- The five years are up --" }
   "-- {reports.date(@game.turn)} of {game.years} -- Shed: {reports.shed(@game)} --"
 }
 
-pub fn Session.answer(edit self, line: Str) -> Text {
+pub fn Session.answer(edit self, line: Str) -> Text uses nothing {
   @obey(commands.parse(line)) catch Unclear { message } { message }
 }
 
 fn Session.obey(edit self, command: Command) -> Text {
+  // Looking changes nothing, and nor does any order after the competition.
+  claim if command is not :rearrange(_, _) | :next(_) or (old @game).is_over() {
+    identical(@game, old @game)
+  }
+
+  claim @game.turn
+    == if command is :next(count) {
+      min(old @game.turn + count, game.months)
+    } else {
+      old @game.turn
+    }
+
   match command {
     :rearrange(squares, item) => @rearrange(squares, item)
     :next(count) => @pass_months(count)
@@ -54,6 +67,9 @@ fn Session.rearrange(edit self, squares: [Square], item: Item?) -> Text {
 }
 
 fn Session.pass_months(edit self, count: Count) -> Text {
+  claim @game.turn == min(old @game.turn + count, game.months)
+  claim if (old @game).is_over() { identical(@game, old @game) }
+
   if @game.is_over() { return "The competition is over." }
   var lines = List<Text>()
   while lines.size < count and not @game.is_over() {

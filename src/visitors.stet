@@ -1,7 +1,8 @@
 // Who comes to the park, what they like underfoot, and the way that they choose.
+import ./calendar { Wetness }
 import ./grid { Square }
 import ./routes { Effort, Efforts, Open }
-import ./turf { Surface }
+import ./turf { Surface, Wear }
 
 pub table Kind | plural: Str {
   commuter     | "commuters"
@@ -66,6 +67,18 @@ claim every visitor: Visitor {
     < visitor.effort(:thin)
     < visitor.effort(:flattened)
     < visitor.effort(:grass)
+}
+
+// The same of the lawn itself: short of mud, more wear never makes it harder to walk.
+pub proof fn wear_never_puts_people_off(
+  visitor: Visitor,
+  less: Wear,
+  more: Wear,
+  wetness: Wetness,
+) {
+  require less <= more, turf.surface_of(:lawn, more, wetness) != :mud
+  claim visitor.effort(turf.surface_of(:lawn, more, wetness))
+    <= visitor.effort(turf.surface_of(:lawn, less, wetness))
 }
 
 // Grown-ups would rather take a step on fresh grass than one in mud.
