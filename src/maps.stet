@@ -81,17 +81,24 @@ const footfall_key = [
 // Draws how many people a day crossed each square, over so many days.
 pub fn footfall_map(features: Features, ground: Ground, counts: Footfall, days: Int) -> Text {
   require days > 0
+  proved require every count in counts { count >= 0 }
 
-  framed(footfall_key, square => {
-    plain = if features[square] == :lawn {
-      ". "
-    } else {
-      symbol_of(features[square], ground.surfaces[square])
-    }
+  framed(
+    footfall_key,
+    square => footfall_symbol(features[square], ground.surfaces[square], counts[square], days),
+  )
+}
 
-    if counts[square] == 0 or features[square] is :place(_) { return plain }
-    "{daily_mark(counts[square], days)}{plain[1..]}"
-  })
+fn footfall_symbol(feature: Feature, surface: Surface, count: Int, days: Int) -> Text {
+  proved require count >= 0 and days > 0
+
+  // A square is marked just when somebody crossed it, however few did. Places keep their names.
+  claim result.size == 2
+  claim (result[0] is '\'' | '1'..='9' | '+') == (count > 0 and feature is not :place(_))
+
+  plain = if feature == :lawn { ". " } else { symbol_of(feature, surface) }
+  if count == 0 or feature is :place(_) { return plain }
+  "{daily_mark(count, days)}{plain[1..]}"
 }
 
 // Rounds to the nearest whole number of people a day.
@@ -105,9 +112,16 @@ fn daily_mark(count: Int, days: Int) -> Text {
 
 // Draws one visitor's route over the ground as they found it. Half of each square still shows.
 pub fn route_map(day: Day, visit: Visit) -> Text {
-  framed(ground_key, square => {
-    feature = day.layout.features[square]
-    plain = symbol_of(feature, day.ground.surfaces[square])
-    if visit.crosses(square) and feature is not :place(_) { "@{plain[1..]}" } else { plain }
-  })
+  framed(ground_key, square => route_symbol(day, visit, square))
+}
+
+fn route_symbol(day: Day, visit: Visit, square: Square) -> Text {
+  // A square is marked just when some leg of the errand crossed it. Places keep their names.
+  claim result.size == 2
+  claim (result[0] == '@')
+    == (day.layout.features[square] is not :place(_) and any leg in visit.legs { leg.has(square) })
+
+  feature = day.layout.features[square]
+  plain = symbol_of(feature, day.ground.surfaces[square])
+  if visit.crosses(square) and feature is not :place(_) { "@{plain[1..]}" } else { plain }
 }

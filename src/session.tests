@@ -1,3 +1,10 @@
+import ./calendar { Wetness }
+import ./helpers { symbols_in }
+import ./maps
+import ./park { Day, Visit }
+import ./plan { Feature }
+import ./visitors { Kind }
+
 test "an order is carried out, and shows on the map and in the shed" {
   var play = Session(1)
   expect play.answer("pave e1-h4")
@@ -62,4 +69,118 @@ test "each month's complaints are told, and the judges can be asked at any time"
   expect play.answer("judges").contains("\n  Lawn     40/40   0 blemishes\n")
   expect play.answer("next").contains("\n  Complaints: the long way round ")
   expect play.answer("judges").starts_with("If the competition were today:")
+}
+
+// July to September, with something of each kind, and beds where the children will trample them.
+fn after_a_summer(seed: u64) -> Session {
+  var play = Session(seed)
+  for order in ["bed d1 d2 e2 f2", "next 2", "bed f1", "hedge q6", "bench n12", "pave t3", "next"] {
+    _ = play.answer(order)
+  }
+
+  play
+}
+
+fn squares_walked(visit: Visit) -> Set<Square> { Set.of(visit.legs.flat_map(leg => leg)) }
+
+// A plain model of the key that's printed beside the map.
+fn model_symbol(feature: Feature, wear: Int, wetness: Wetness) -> Text {
+  match feature {
+    :lawn if wear < 100 => ". "
+    :lawn if wear < 300 => ",,"
+    :lawn if wear < 600 => if wetness == :soaked { "%%" } else { "::" }
+    :lawn => if wetness == :dry { "==" } else { "%%" }
+    :bed => if wear < 300 { "**" } else { "xx" }
+    :paving => "[]"
+    :hedge => "##"
+    :bench => "TT"
+    :tree => "&&"
+    :pond => "~~"
+    :place(place) => place.name[..1].upper_ascii() + place.name[1..2]
+  }
+}
+
+fn model_map(state: Game, wetness: Wetness) -> List<Text> {
+  features = state.park.layout.features
+  List.filled_by(features.size, at => model_symbol(features[at], state.park.turf.wear[at], wetness))
+}
+
+fn model_paths(state: Game, days: [Day], kinds: [Kind]) -> List<Text> {
+  var people = Map<Square, Int>(), symbols = model_map(state, :dry)
+  for day in days {
+    for visit in day.visits {
+      if not kinds.has(visit.outing.visitor.kind) { continue }
+      for square in squares_walked(visit) { people.increment(square) }
+    }
+  }
+
+  for square, feature in state.park.layout.features {
+    if feature == :lawn { symbols[square] = ". " }
+    if feature is :place(_) { continue }
+    count = people.get(square) else continue
+    daily = (F64(count) / F64(days.size)).round().to_int_clamped(0, 10)
+    symbols[square] = "'123456789+"[daily..daily + 1] + symbols[square][1..]
+  }
+
+  symbols
+}
+
+test "map shows every square as it is today, and map wet as it would be when soaked" {
+  // The seeds are chosen for the ground that they leave at the end of September.
+  (seed, wetness) = each((u64(2), Wetness.dry), (u64(18), Wetness.damp), (u64(1), Wetness.soaked))
+  var play = after_a_summer(seed)
+  expect play.game.weather.wetness == wetness
+  expect [",,", "::", "==", "xx"].all(symbol => model_map(play.game, :dry).has(symbol))
+
+  today = play.answer("map")
+  expect symbols_in(today) == model_map(play.game, wetness)
+  expect today.ends_with("\nThe ground is {wetness.name}.")
+  expect symbols_in(play.answer("map wet")) == model_map(play.game, :soaked)
+}
+
+test "paths shows just the people and the days that were asked for, on every square" {
+  var play = after_a_summer(each(1, 2))
+  state = copy play.game
+  crowds: List<(Str, List<Kind>)> = [
+    ("", [:commuter, :jogger, :child]),
+    ("commuters", [:commuter]),
+    ("joggers", [:jogger]),
+    ("children", [:child]),
+  ]
+  for (who, kinds) in crowds {
+    for (period, first_day, when) in [
+      ("", 62, "in September, year 1"),
+      ("all", 0, "since you came"),
+    ] {
+      shown = play.answer("paths {who} {period}")
+      expect shown.starts_with("Where {if who == "" { "people" } else { who }} walked {when}:\n")
+      expect symbols_in(shown) == model_paths(state, state.park.diary[first_day..], kinds)
+    }
+  }
+}
+
+test "follow shows each of last month's visitors in turn, with the whole of their route" {
+  var play = after_a_summer(1), seen = Map<Kind, Int>()
+  for index, day in copy play.game.park.diary[62..] {
+    ground = symbols_in(maps.ground_map(day.layout.features, day.ground))
+    for visit in day.visits {
+      visitor = visit.outing.visitor
+      seen.increment(visitor.kind)
+      shown = play.answer("follow {visitor.kind.name} {seen.get(visitor.kind) else 0}")
+      who = "a {visitor.manners.name} {visitor.kind.name}"
+      expect shown.lines()[0]
+        == "{index + 1} September, year 1: {who} (@) on {day.weather.wetness.name} ground."
+      expect shown.lines()[1].count(" > ") == visit.legs.size
+      expect shown.contains("grass {visitor.effort(:grass)}, mud {visitor.effort(:mud)}")
+
+      var expected = copy ground
+      for square in squares_walked(visit) {
+        if day.layout.features[square] is not :place(_) {
+          expected[square] = "@" + ground[square][1..]
+        }
+      }
+
+      expect symbols_in(shown) == expected
+    }
+  }
 }
