@@ -73,6 +73,11 @@ fn Session.pass_months(edit self, count: Count) -> Text {
   if @game.is_over() { return "The competition is over." }
   var lines = List<Text>()
   while lines.size < count and not @game.is_over() {
+    // The judges call each June, even if the keeper doesn't stop there.
+    if not lines.is_empty() and @game.turn % 12 == 0 {
+      lines[lines.size - 1].add("\n\n{verdicts.verdict(@game)}\n")
+    }
+
     @game.pass_month()
     lines.push(reports.last_month(@game))
   }

@@ -184,3 +184,12 @@ test "follow shows each of last month's visitors in turn, with the whole of thei
     }
   }
 }
+
+test "the judges give their trial marks even in a June that the keeper hurries past" {
+  var patient = Session(1), hurried = Session(1)
+  in_june = patient.answer("next 12")
+  marks = verdicts.verdict(patient.game)
+  expect in_june.count(marks) == 1
+  expect hurried.answer("next 14").count(marks) == 1
+  expect hurried.prompt().starts_with("-- September, year 2 of 5")
+}

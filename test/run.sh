@@ -12,6 +12,7 @@ grep -qF 'No medal.' at_once
 (yes next | head -n 61; echo 'pave e3'; echo 'paths all') | "$PROGRAM" --seed 1 > monthly
 [ "$(grep -c 'If the competition were today' monthly)" = 4 ]
 [ "$(grep -c 'THE GARDEN COMPETITION' monthly)" = 1 ]
+[ "$(grep -A 5 -E 'were today|THE GARDEN' at_once)" = "$(grep -A 5 -E 'were today|THE GARDEN' monthly)" ]
 [ "$(grep -c 'The competition is over' monthly)" = 2 ]
 grep -qF 'Where people walked since you came' monthly
 
