@@ -12,6 +12,15 @@ test parse {
   "follow child"     => :follow(:child, 1)
   "f commuter 20"    => :follow(:commuter, 20)
   "quit"             => :quit
+  "paths all child"  => :paths(:child, :all_time)
+  "n"                => :next(1)
+  "n 2"              => :next(2)
+  "m wet"            => :wet_map
+  "p"                => :paths(none, :last_month)
+  "e"                => :errands
+  "j"                => :judges
+  "q"                => :quit
+  "help"             => :help
 }
 
 test "a line that's not an order is refused" {

@@ -42,3 +42,19 @@ test "the same people come, however the park is laid out" (seed: u32, weather: W
   after = outings(everyday, Layout.of(park_with(:bench, "c3 p12")), weather, seed)
   expect before.map(outing => outing.visitor) == after.map(outing => outing.visitor)
 }
+
+test "rain keeps about half the joggers and children at home, and no commuters" {
+  kind = each(Kind.all)
+  crowd = [errand(kind, [:school, :canal], weekday: 2000, weekend: 0)]
+  rain = Weather { is_raining: true, wetness: :soaked }
+  when_fine = outings(crowd, Layout.original(), fine, 1).size
+  percent = 100 * outings(crowd, Layout.original(), rain, 1).size / when_fine
+  expect if kind == :commuter { percent == 100 } else { 45 <= percent <= 58 }
+  expect outings(crowd, Layout.original(), Weather { ..rain, is_raining: false }, 1).size
+    == when_fine
+}
+
+test "people of all manners come" {
+  crowd = outings([lunch(:market, 100, 0)], Layout.original(), fine, 1)
+  expect Manners.all.all(manners => crowd.any(outing => outing.visitor.manners == manners))
+}

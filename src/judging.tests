@@ -55,6 +55,45 @@ test "an inspection counts the blemishes and the contented" {
     == Inspection { blemishes: 3 * 2 + 2 * 1, admired_beds: 0, content_percent: 74 }
 }
 
+test "mud, distance and flowers count on an errand's later legs too" {
+  crowd = List.filled(3, outing(:commuter, "d1 e1 i1"))
+  var day = copy after_a_day(:hedge, "g1 g2 g3", crowd).diary[0]
+  day.ground.surfaces[at("i1")] = :mud
+  day.ground.surfaces[at("j1")] = :flowers
+  expect complaints(day) == [:mud, :detour]
+  expect admired_beds(day) == 1
+}
+
+test "a walk that's just a quarter longer isn't a detour" {
+  // Both walks would be 40 long in an empty field. The first is 50, and the second 52.
+  expect not is_detour([squares("a1 b1 a1 b1 c1 d1 e1 f1 g1 h1 i1")])
+  expect is_detour([squares("a1 b2 c1 d2 e1 f2 g1 h1 i1")])
+}
+
+test "nobody admires a trampled bed" {
+  crowd = List.filled(20, outing(:child, "e3 g3"))
+  var grounds = after_a_day(:bed, "g3", crowd)
+  grounds.pass_day(:january, Weather { is_raining: false, wetness: :dry }, crowd)
+  expect grounds.diary.map(admired_beds) == [1, 0]
+}
+
+test "the judges remember the flowers for a year, and complaints for ever" {
+  passers = List.filled(3, outing(:commuter, "b7 d7"))
+  unseated = Outing { ..outing(:commuter, "b7 d7"), seat: at("d7") }
+  var grounds = after_a_day(:lawn, "", List.filled(365, unseated))
+  grounds.layout = Layout.of(park_with(:bed, "c6"))
+  for days_in_flower in 1..=365 {
+    grounds.pass_day(:january, Weather { is_raining: false, wetness: :dry }, passers)
+    if days_in_flower == 364 { expect inspect(grounds).admired_beds == 0 }
+  }
+
+  expect inspect(grounds) == Inspection { blemishes: 0, admired_beds: 1, content_percent: 75 }
+}
+
+test "a bare square is three blemishes" {
+  expect inspect(after_a_day(:lawn, "", List.filled(200, outing(:jogger, "e3 f3")))).blemishes == 6
+}
+
 test "the marks run from 0 to 100" {
   expect Inspection { blemishes: 4, admired_beds: 16, content_percent: 100 }.total() == 100
   expect Inspection { blemishes: 50, admired_beds: 8, content_percent: 85 }.total() == 30 + 10 + 25

@@ -1,5 +1,6 @@
 import ./calendar { Wetness }
 import ./helpers { symbols_in }
+import ./judging { Complaint }
 import ./maps
 import ./park { Day, Visit }
 import ./plan { Feature }
@@ -183,6 +184,26 @@ test "follow shows each of last month's visitors in turn, with the whole of thei
       expect symbols_in(shown) == expected
     }
   }
+}
+
+test "a month's summary counts that month's rain, visitors and complaints" {
+  var play = Session(1)
+  _ = play.answer("next 3")
+  summary = play.answer("next")
+  lines = summary.lines()
+  days = play.game.park.diary[92..]
+  visits = days.flat_map(day => day.visits)
+  came = Kind.all.map(kind => visits.count(visit => visit.outing.visitor.kind == kind))
+  heard = Complaint.all.map(
+    complaint => days.sum(
+      day => day.visits.count(visit => judging.complains(day, visit, complaint))
+    )
+  )
+  rainy = days.count(day => day.weather.is_raining)
+  expect lines[0]
+    == "October, year 1: {rainy} rainy days, {came[0]} commuters, {came[1]} joggers, {came[2]} children."
+  expect lines[1]
+    == "  Complaints: muddy shoes {heard[0]}, the long way round {heard[1]}, no bench {heard[2]}."
 }
 
 test "the judges give their trial marks even in a June that the keeper hurries past" {
