@@ -214,3 +214,61 @@ test "the judges give their trial marks even in a June that the keeper hurries p
   expect hurried.answer("next 14").count(marks) == 1
   expect hurried.prompt().starts_with("-- September, year 2 of 5")
 }
+
+test "the README's sample is printed just as it's shown there" {
+  var play = Session(1)
+  for order in ["next 3", "pave q6-u2", "bed b6-e6"] { _ = play.answer(order) }
+  sample = """
+    October, year 1: 5 rainy days, 423 commuters, 62 joggers, 134 children.
+      Complaints: muddy shoes 1, the long way round 7, no bench 49.
+
+        a b c d e f g h i j k l m n o p q r s t u v w x y z
+       +----------------------------------------------------+
+     1 |&&&&. . Sc. . . . . . . . . . . . . . ::::St. . &&&&|  .  grass
+     2 |&&. . . . ==. . . . . &&&&. . . . . ::. [],,. . . &&|  ,, flattened
+     3 |. . . . . . ==. . . . . &&. . . . ::. [],,. . . . . |  :: thin
+     4 |. . . . . . . ==. . . . . . . . Ba. [],,. . . . . . |  == bare
+     5 |. . &&. . . . . ==. . . . . . ==,,[],,. . . . . . . |  %% mud
+     6 |. ********. . . . ==. . . . ==,,[],,::. . . . &&. . |
+     7 |Te[][][][][][][][][][][]Fo[][][][][][][][][][][][]Ca|  [] paving
+     8 |. . . . . . . ==,,. . . []. . . . ==. . . . . . . . |  ## hedge
+     9 |. . . . ~~~~~~. ==. . . []. . . . . ==. . . . . . . |  TT bench
+    10 |. . . ~~~~~~~~~~==,,. ==[]. . . . . . Pl. . . . . . |  ** flowers
+    11 |. . . . ~~~~~~. ==,,==,,[]. . . . . ==. . . . . . . |  xx trampled bed
+    12 |. . . . . . . . . Ki::. []. . . . ==. . . . . &&. . |
+    13 |&&. . . ==========. . . []========. . . . . . . . &&|  && tree
+    14 |&&&&. Ch. . . . . . . . Ma. . . . . &&. . . . . &&&&|  ~~ pond
+       +----------------------------------------------------+
+        a b c d e f g h i j k l m n o p q r s t u v w x y z
+    The ground is dry.
+    """
+  expect play.answer("next") == "{sample}\nThe council has sent another hedge."
+}
+
+test "follow names the bench or the spot on the lawn where someone had lunch" {
+  var play = after_a_summer(1)
+  seats = play.game.last_month()
+    .flat_map(day => day.visits)
+    .filter(visit => visit.outing.visitor.kind == :commuter)
+    .map(visit => visit.outing.seat.map(seat => grid.name_of(seat)))
+  expect seats.has("n12") and seats.any(seat => seat is some(name) and name != "n12")
+  for index, seat in seats {
+    name = seat else continue
+    spot = if name == "n12" { "the bench" } else { "the lawn" }
+    expect play.answer("follow commuter {index + 1}").contains(" Gate > {spot} at {name} > ")
+  }
+}
+
+test "what the town plans is what it opens, and its errands join the list" {
+  var play = Session(1)
+  first = play.game.town.opening_in(2) else panic("something opens in the second year")
+  plans = play.answer("errands")
+  expect plans.contains("Next July, the town opens {first.title}:")
+  expect play.answer("next 9").contains("In July, the town opens {first.title}.")
+  expect play.answer("next 3").contains("The town has opened {first.title}.")
+
+  listed = play.answer("errands")
+  current = listed.cut_text("Next July").0
+  expect current.lines().filter(line => line.starts_with("  ")).sorted()
+    == plans.lines().filter(line => line.starts_with("  ")).sorted()
+}

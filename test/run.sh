@@ -21,3 +21,7 @@ grep -qF 'Where people walked since you came' monthly
 [ "$(grep -B 21 -A 5 'THE GARDEN' at_once)" = "$(grep -B 21 -A 5 'THE GARDEN' monthly)" ]
 echo 'next' | "$PROGRAM" --seed 2 > other
 [ "$(grep 'July, year 1:' at_once)" != "$(grep 'July, year 1:' other)" ]
+
+# The town announces four developments, and opens those four.
+[ "$(grep -c 'The town has opened' monthly)" = 4 ]
+[ "$(sed -n 's/^In July, the town opens//p' monthly)" = "$(sed -n 's/^The town has opened//p' monthly)" ]
