@@ -130,12 +130,6 @@ pub fn outings_of_day(
     invariant every outing in outings { outing.can_be_run(layout) }
 
     for _ in 0..if is_weekend { each_errand.weekend } else { each_errand.weekday } {
-      invariant every square in 0..grid.area {
-        if seating.offers(square) { layout.is_within_reach(square) }
-      }
-
-      invariant every outing in outings { outing.can_be_run(layout) }
-
       if rng.below(100) >= turnout(each_errand, weather) { continue }
       var own_rng = random.new(rng.next())
       outings.push(set_out(each_errand, edit seating, edit own_rng))

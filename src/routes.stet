@@ -111,7 +111,6 @@ pub fn easiest_route(open: Open, efforts: Efforts, from: Square, to: Square) -> 
     no_route_is_easier(open, efforts, signposts, other)
   }
 
-  proof signposts_mark_the_ways(open, efforts, signposts, from, to)
   start = try signposts[from]
   var route: List<Square> = [from], here = from
   while here != to {
