@@ -3,8 +3,9 @@ import random { Rng }
 import ./calendar { Month, Weather }
 import ./errands
 import ./grid { Square }
+import ./layout
 import ./park { Day, Park }
-import ./plan
+import ./plan { Features }
 import ./town { Town }
 import ./works { Item, Stock }
 
@@ -103,6 +104,12 @@ pub fn Game.rearrange(edit self, squares: [Square], item: Item?) {
   claim @park.turf == old @park.turf and @stock == old @stock and @turn == old @turn
   claim if succeeds {
     works.is_as_ordered(old @park.layout.features, @park.layout.features, squares, item)
+  }
+
+  claim every wanted: Features {
+    if works.is_as_ordered(old @park.layout.features, wanted, squares, item) {
+      succeeds == (@stock.covers(wanted) and layout.is_connected(wanted))
+    }
   }
 
   @park.layout = works.rearranged(@park.layout, @stock, squares, item)
