@@ -16,7 +16,8 @@ The spec is a short brief, so these are decisions that the owner may want to cha
 7. The competition is judged after exactly five years, and the same seed and orders give the same game.
 
 ## Other rules that a player would notice
-- A year runs from July to June, and the judges give trial marks each June before the last.
+- A year runs from July to June, and the judges give trial marks each June before the last, even
+  one that `next N` passes over.
 - People step in eight directions, but not diagonally past the corner of a hedge, a tree or the pond.
 - Beds and benches put people off but don't block them, so they never count as a fence.
 - Everyone finds the ground as it was in the morning. The day's wear shows the next day.

@@ -55,23 +55,48 @@ remember that the last keeper's paths can be lifted. The judges give 40 marks fo
 flowers that people pass, and 40 for a public with nothing to complain of. Gold takes 80.
 
 ## What's proved
-- A square is only ever worn if somebody's route crossed it, and it only gets more worn on a day
-  when one did. Placing or lifting things never changes the wear.
-- From each stop of an errand to the next, no route is easier for that visitor than the one they
-  take, on the ground as it was that morning. Nobody steps into a hedge, a tree or the pond.
-- Every gate and landmark can always be reached from every other.
-- The more worn the lawn, the easier everyone finds it, until it's mud. Grown-ups find mud harder
-  than fresh grass, and there's only mud where the ground is both worn and wet.
-- The park never holds more of anything than you own, and a refused order changes nothing.
-- The counts behind the `paths` map are exactly the number of people who crossed each square.
+- **Wear.** A square is only ever worn if somebody's route crossed it, and it only gets more worn on
+  a day when one did. Each day, its wear changes by exactly the day's growth and then every step of
+  every errand, so nobody crosses lawn or a bed without leaving a mark, until it's worn right out.
+  Placing or lifting things never changes the wear. The rates of wear and growth are only tested.
+- **Routes.** From each stop of an errand to the next, no route is easier for that visitor than the
+  one they take, on the ground as it was that morning. A step can go to any of the eight neighbors,
+  unless it would enter a hedge, a tree or the pond, or cut its corner. How a step's effort is worked
+  out is only tested, against a slow model.
+- **Gates.** Every gate and landmark can always be reached from every other. They stay where they
+  were drawn, as do the trees and the pond.
+- **Seats.** The benches and lawn on offer for lunch are just those that can be reached, and every
+  visitor has a way to each of their stops. Which seat they pick is only tested.
+- **No month gets stuck.** However you lay out the park, working out a month's weather, walks and
+  wear ends, and doesn't panic. This stops short of judging and printing it.
+- **Trails.** Everyone finds each stage of worn lawn easier than the one before, and more wear never
+  makes it harder until it's mud. Grown-ups find mud harder than fresh grass, and there's only mud
+  where the ground is both worn and wet.
+- **Orders.** You own just what you began with and what's been delivered, and the park never holds
+  more. Until the competition, an order to place or lift is refused just when it would leave you
+  short or cut a place off. It's then not done at all, and otherwise it's done whole. Looking at maps
+  or reports changes nothing. Reading the order, and what each month delivers, are only tested.
+- **Time.** The game ends after exactly five years of 365 days. `next N` passes N months, or as many
+  as are left, and nothing changes the park after that.
+- **Maps.** Given the days and the kind of visitor, the counts behind `paths` are exactly the number
+  of people who crossed each square. A square's symbol has a mark just when its count isn't zero, or
+  in `follow`, just when some leg of the errand crossed it. Gates and landmarks keep their names.
+  Choosing the days and the people, the number in the mark, and putting the symbols on the page are
+  only tested.
+
+The compiler also checks that the code that answers orders can't read a clock, a file or anything
+else outside it, so a game depends only on its seed and its orders.
 
 ## What's only tested
-- What counts as a step, and its effort, which the proofs above take as given. Routes are compared
-  with a slow model.
-- That an order is refused only when it should be, which is also compared with a model.
-- Reading orders, drawing maps, the weather, the errands, deliveries, complaints and marks.
+- What's printed for `map`, `map wet`, each form of `paths`, and `follow` for each of a month's
+  visitors. The maps are read back, and every square is compared with a model.
+- That each day gets its own season's growth, and the errands of its year and its day of the week. A
+  year's wear is replayed from the diary with a model.
+- The weather, who comes, the town's plans, complaints, marks and the wording of reports.
 - That trails draw people in and mud widens them.
-- That a seed replays, the competition comes after 60 months, doing nothing wins nothing and gold
+- That the judges call each June and give their result once, doing nothing wins nothing, and gold
   can be won. Scripts play whole games for these.
 
-That a visitor's stops can be reached is checked on every walk.
+## What's checked at run time
+That the park as it's first drawn is connected is checked as each game starts. The code that reads
+orders, judges and prints keeps its checks on sums and indexes, and on what a lawn can look like.
