@@ -68,7 +68,7 @@ flowers that people pass, and 40 for a public with nothing to complain of. Gold 
 - **Seats.** The benches and lawn on offer for lunch are just those that can be reached, and every
   visitor has a way to each of their stops. Which seat they pick is only tested.
 - **No month gets stuck.** However you lay out the park, working out a month's weather, walks and
-  wear ends, and doesn't panic. This stops short of judging and printing it.
+  wear always ends without a panic, unless memory runs out. This stops short of judging and printing.
 - **Trails.** Everyone finds each stage of worn lawn easier than the one before, and more wear never
   makes it harder until it's mud. Grown-ups find mud harder than fresh grass, and there's only mud
   where the ground is both worn and wet.
