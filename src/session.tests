@@ -272,3 +272,12 @@ test "what the town plans is what it opens, and its errands join the list" {
   expect current.lines().filter(line => line.starts_with("  ")).sorted()
     == plans.lines().filter(line => line.starts_with("  ")).sorted()
 }
+
+test "the town's news is told even in a month that the keeper hurries past" {
+  var play = Session(1)
+  first = play.game.town.opening_in(2) else panic("something opens in the second year")
+  told = play.answer("next 13")
+  expect told.count("In July, the town opens {first.title}.") == 1
+  expect told.count("The town has opened {first.title}.") == 1
+  expect told.count("The council has sent another ") == 13
+}
