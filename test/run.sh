@@ -25,3 +25,10 @@ echo 'next' | "$PROGRAM" --seed 2 > other
 # The town announces four developments, and opens those four.
 [ "$(grep -c 'The town has opened' monthly)" = 4 ]
 [ "$(sed -n 's/^In July, the town opens//p' monthly)" = "$(sed -n 's/^The town has opened//p' monthly)" ]
+
+# Hurrying only skips maps and prompts. All else is told, in the same order, whatever the stride.
+told() { sed '/The five years are up/q' "$1" | grep -vE '^$|^-- |^The ground is|^    a b c|^.. [|+]'; }
+yes 'next 5' | head -n 12 | "$PROGRAM" --seed 1 > by_fives  # These start in every month of the year.
+told monthly > expected
+told at_once | diff expected -
+told by_fives | diff expected -
