@@ -16,8 +16,9 @@ The spec is a short brief, so these are decisions that the owner may want to cha
 7. The competition is judged after exactly five years, and the same seed and orders give the same game.
 
 ## Other rules that a player would notice
-- A year runs from July to June, and the judges give trial marks each June before the last, even
-  one that `next N` passes over.
+- A year runs from July to June, and the judges give trial marks each June before the last.
+- `next N` tells all that N single months would, news and trial marks included, but draws only the
+  last map.
 - People step in eight directions, but not diagonally past the corner of a hedge, a tree or the pond.
 - Beds and benches put people off but don't block them, so they never count as a fence.
 - Everyone finds the ground as it was in the morning. The day's wear shows the next day.

@@ -109,8 +109,17 @@ fn stop_title(day: Day, square: Square) -> Text {
   }
 }
 
+// All that the keeper is told as one month ends and the next begins. The judges call each June.
+pub fn month_end(state: Game, has_map: Bool) -> Text {
+  var lines: List<Text> = [last_month(state)]
+  if has_map { lines.push("\n{today(state)}") }
+  if state.turn % 12 == 0 { lines.push("\n{verdicts.verdict(state)}") }
+  if not state.is_over() { lines.push(news(state)) }
+  lines.join("\n")
+}
+
 // Sums up the month that has just ended.
-pub fn last_month(state: Game) -> Text {
+fn last_month(state: Game) -> Text {
   days = state.last_month()
   crowds = Kind.all.map(kind => {
     count = days.sum(day => day.visits.count(visit => visit.outing.visitor.kind == kind))
@@ -126,7 +135,7 @@ pub fn shed(state: Game) -> Text {
 }
 
 // What the keeper hears at the start of a month.
-pub fn news(state: Game) -> Text {
+fn news(state: Game) -> Text {
   month = game.month_of(state.turn)
   var lines: List<Text> = ["The council has sent another {works.delivery(month).one}."]
   if month == :july and state.town.opening_in(game.year_of(state.turn)) is some(opened) {

@@ -71,19 +71,12 @@ fn Session.pass_months(edit self, count: Count) -> Text {
   claim if (old @game).is_over() { identical(@game, old @game) }
 
   if @game.is_over() { return "The competition is over." }
-  var lines = List<Text>()
-  while lines.size < count and not @game.is_over() {
-    // The judges call each June, even if the keeper doesn't stop there.
-    if not lines.is_empty() and @game.turn % 12 == 0 {
-      lines[lines.size - 1].add("\n\n{verdicts.verdict(@game)}\n")
-    }
-
+  var accounts = List<Text>()
+  while accounts.size < count and not @game.is_over() {
     @game.pass_month()
-    lines.push(reports.last_month(@game))
+    is_last = accounts.size + 1 == count or @game.is_over()
+    accounts.push(reports.month_end(@game, has_map: is_last))
   }
 
-  lines.push("\n{reports.today(@game)}")
-  if @game.turn % 12 == 0 { lines.push("\n{verdicts.verdict(@game)}") }
-  if not @game.is_over() { lines.push(reports.news(@game)) }
-  lines.join("\n")
+  accounts.join("\n\n")
 }

@@ -280,4 +280,5 @@ test "the town's news is told even in a month that the keeper hurries past" {
   expect told.count("In July, the town opens {first.title}.") == 1
   expect told.count("The town has opened {first.title}.") == 1
   expect told.count("The council has sent another ") == 13
+  expect told.count("The ground is ") == 1 and told.contains(play.answer("map"))
 }
