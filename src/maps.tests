@@ -13,3 +13,8 @@ test "the footfall map marks every square that was walked, and no other" {
   lines = footfall_map(grounds.layout.features, grounds.ground(:dry), counts, 30).lines()
   expect lines[9].starts_with(" 8 |' ' 1 9 + 2***. . . . . 3]. . . . . . . . . . . . . |")
 }
+
+test "twenty people in thirty days are under one a day, and 290 are under ten" {
+  expect footfall_symbol(:lawn, :grass, 20, 30) == "' "
+  expect footfall_symbol(:paving, :paving, 290, 30) == "9]"
+}
