@@ -96,6 +96,14 @@ fn footfall_symbol(feature: Feature, surface: Surface, count: Int, days: Int) ->
   claim result.size == 2
   claim (result[0] is '\'' | '1'..='9' | '+') == (count > 0 and feature is not :place(_))
 
+  // The mark means what the key says, and a digit is never out by a whole person a day.
+  claim match result[0] {
+    '\'' => count < days
+    '1'..='9' => days <= count < 10 * days and ((result[0] - '0') * days - count).abs() < days
+    '+' => count >= 10 * days
+    else => true
+  }
+
   plain = if feature == :lawn { ". " } else { symbol_of(feature, surface) }
   if count == 0 or feature is :place(_) { return plain }
   "{daily_mark(count, days)}{plain[1..]}"
