@@ -38,5 +38,7 @@ The spec is a short brief, so these are decisions that the owner may want to cha
 - Each July after the first, the town opens something that adds errands. The seed decides the order.
 - Grown-ups complain of stepping in mud, and of finding no bench. Commuters and children complain of
   a walk that's over a quarter longer than it would be in an empty field.
+- `paths` draws past walks over today's layout, so a new hedge can carry a mark. From one person a
+  day to just under ten, the mark is the nearest digit.
 - Orders may be in either case, and `next`, `map`, `paths`, `follow`, `errands`, `judges` and `quit`
   may be cut to their first letter. Blank lines are ignored, and the end of input ends the game.

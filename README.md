@@ -81,8 +81,8 @@ flowers that people pass, and 40 for a public with nothing to complain of. Gold 
 - **Maps.** Given the days and the kind of visitor, the counts behind `paths` are exactly the number
   of people who crossed each square. A square's symbol has a mark just when its count isn't zero, or
   in `follow`, just when some leg of the errand crossed it. Gates and landmarks keep their names.
-  Choosing the days and the people, the number in the mark, and putting the symbols on the page are
-  only tested.
+  `'` means under one person a day, `+` ten or more, and a digit is less than one from the true rate.
+  Choosing the days and the people, and putting the symbols on the page, are only tested.
 
 The compiler also checks that the code that answers orders can't read a clock, a file or anything
 else outside it, so a game depends only on its seed and its orders.

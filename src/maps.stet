@@ -109,11 +109,11 @@ fn footfall_symbol(feature: Feature, surface: Surface, count: Int, days: Int) ->
   "{daily_mark(count, days)}{plain[1..]}"
 }
 
-// Rounds to the nearest whole number of people a day.
+// From one person a day to just under ten, the mark is the nearest digit.
 fn daily_mark(count: Int, days: Int) -> Text {
-  match (2 * count + days) / (2 * days) {
+  match count / days {
     0 => "'"
-    daily if daily < 10 => "{daily}"
+    1..=9 => "{min((2 * count + days) / (2 * days), 9)}"
     else => "+"
   }
 }

@@ -5,7 +5,7 @@ import ./park { Park }
 test "the footfall map marks every square that was walked, and no other" {
   var grounds = Park(), counts: Footfall = [0; grid.area]
   grounds.layout = Layout.of(park_with(:bed, "f8 g8"))
-  for (name, count) in [("a8", 1), ("b8", 14), ("c8", 15), ("d8", 284), ("e8", 285), ("f8", 60)] {
+  for (name, count) in [("a8", 1), ("b8", 29), ("c8", 30), ("d8", 299), ("e8", 300), ("f8", 60)] {
     counts[at(name)] = count
   }
 

@@ -119,8 +119,10 @@ fn model_paths(state: Game, days: [Day], kinds: [Kind]) -> List<Text> {
     if feature == :lawn { symbols[square] = ". " }
     if feature is :place(_) { continue }
     count = people.get(square) else continue
-    daily = (F64(count) / F64(days.size)).round().to_int_clamped(0, 10)
-    symbols[square] = "'123456789+"[daily..daily + 1] + symbols[square][1..]
+    daily = F64(count) / F64(days.size)
+    digit = daily.round().to_int_clamped(1, 9)
+    mark = if daily < 1.0 { "'" } else if daily < 10.0 { "{digit}" } else { "+" }
+    symbols[square] = mark + symbols[square][1..]
   }
 
   symbols
