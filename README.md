@@ -73,9 +73,10 @@ flowers that people pass, and 40 for a public with nothing to complain of. Gold 
   makes it harder until it's mud. Grown-ups find mud harder than fresh grass, and there's only mud
   where the ground is both worn and wet.
 - **Orders.** You own just what you began with and what's been delivered, and the park never holds
-  more. Until the competition, an order to place or lift is refused just when it would leave you
-  short or cut a place off. It's then not done at all, and otherwise it's done whole. Looking at maps
-  or reports changes nothing. Reading the order, and what each month delivers, are only tested.
+  more. The shed holds exactly the rest. Until the competition, an order to place or lift is refused
+  just when it would leave you short or cut a place off. It's then not done at all, and otherwise
+  it's done whole, and changes only the layout. Looking at maps or reports changes nothing. Reading
+  the order, wording the reply, and what each month delivers are only tested.
 - **Time.** The game ends after exactly five years of 365 days. `next N` passes N months, or as many
   as are left, and nothing changes the park after that.
 - **Maps.** Given the days and the kind of visitor, the counts behind `paths` are exactly the number

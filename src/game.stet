@@ -91,24 +91,31 @@ pub fn Game.pass_month(edit self) {
 
 pub fn Game.in_shed(self, item: Item) -> Int {
   claim result >= 0
+  claim result + works.count_placed(@park.layout.features, item) == @stock.owns(item)
 
   @stock.in_shed(@park.layout.features, item)
+}
+
+// The keeper owns enough for this layout, and it cuts no place off.
+pub spec fn Game.allows(self, wanted: Features) -> Bool {
+  @stock.covers(wanted) and layout.is_connected(wanted)
 }
 
 // Puts an item on each square, or with none, puts the lawn back.
 pub fn Game.rearrange(edit self, squares: [Square], item: Item?) {
   require not @is_over()
 
-  // An order that's refused changes nothing, and no order wears or mends the ground.
+  // An order that's refused changes nothing, and one that's done changes only the layout.
   claim if fails { identical(self, old self) }
-  claim @park.turf == old @park.turf and @stock == old @stock and @turn == old @turn
+  claim identical(self, Game { ..old self, park: @park })
+  claim @park.turf == old @park.turf and identical(@park.diary, old @park.diary)
   claim if succeeds {
     works.is_as_ordered(old @park.layout.features, @park.layout.features, squares, item)
   }
 
   claim every wanted: Features {
     if works.is_as_ordered(old @park.layout.features, wanted, squares, item) {
-      succeeds == (@stock.covers(wanted) and layout.is_connected(wanted))
+      succeeds == (old self).allows(wanted)
     }
   }
 

@@ -4,6 +4,7 @@ import ./commands { Command, Count, Unclear }
 import ./game { Game }
 import ./grid { Square }
 import ./layout { CutOff }
+import ./plan { Features }
 import ./reports
 import ./verdicts
 import ./works { Item, Shortage }
@@ -35,6 +36,19 @@ fn Session.obey(edit self, command: Command) -> Text {
     } else {
       old @game.turn
     }
+
+  // An order that's allowed is done whole, and any other changes nothing.
+  claim if command is :rearrange(squares, item) and not (old @game).is_over() {
+    every wanted: Features {
+      if works.is_as_ordered(old @game.park.layout.features, wanted, squares, item) {
+        if (old @game).allows(wanted) {
+          @game.park.layout.features == wanted
+        } else {
+          identical(@game, old @game)
+        }
+      }
+    }
+  }
 
   match command {
     :rearrange(squares, item) => @rearrange(squares, item)
