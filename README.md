@@ -58,20 +58,23 @@ flowers that people pass, and 40 for a public with nothing to complain of. Gold 
 - **Wear.** A square is only ever worn if somebody's route crossed it, and it only gets more worn on
   a day when one did. Each day, its wear changes by exactly the day's growth and then every step of
   every errand, so nobody crosses lawn or a bed without leaving a mark, until it's worn right out.
-  Placing or lifting things never changes the wear. The rates of wear and growth are only tested.
+  Ground with no wear is never flattened, thin or bare. Placing or lifting things never changes the
+  wear. The rates of wear and growth are only tested.
 - **Routes.** From each stop of an errand to the next, no route is easier for that visitor than the
   one they take, on the ground as it was that morning. A step can go to any of the eight neighbors,
   unless it would enter a hedge, a tree or the pond, or cut its corner. How a step's effort is worked
   out is only tested, against a slow model.
 - **Gates.** Every gate and landmark can always be reached from every other. They stay where they
   were drawn, as do the trees and the pond.
-- **Seats.** The benches and lawn on offer for lunch are just those that can be reached, and every
-  visitor has a way to each of their stops. Which seat they pick is only tested.
+- **Seats.** The search for benches and lawn finds just those that can be reached, and every visitor
+  has a way to each of their stops. That all of those seats are offered, and which is picked, are
+  only tested.
 - **No month gets stuck.** However you lay out the park, working out a month's weather, walks and
   wear always ends without a panic, unless memory runs out. This stops short of judging and printing.
 - **Trails.** Everyone finds each stage of worn lawn easier than the one before, and more wear never
   makes it harder until it's mud. Grown-ups find mud harder than fresh grass, and there's only mud
-  where the ground is both worn and wet.
+  where the ground is both worn and wet. A patch that's worn right out is mud whenever it's soaked.
+  How much wear each stage takes is only tested.
 - **Orders.** You own just what you began with and what's been delivered, and the park never holds
   more. The shed holds exactly the rest. Until the competition, an order to place or lift is refused
   just when it would leave you short or cut a place off. It's then not done at all, and otherwise

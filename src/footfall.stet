@@ -12,7 +12,9 @@ pub fn is_of(visit: Visit, kind: Kind?) -> Bool {
 }
 
 spec fn crossings(visits: [Visit], kind: Kind?, square: Square) -> Int {
-  visits.count(visit => is_of(visit, kind) and visit.crosses(square))
+  visits.count(
+    visit => visit.crosses(square) and (kind is not some(only) or visit.outing.visitor.kind == only)
+  )
 }
 
 pub fn count(days: [Day], kind: Kind?) -> Footfall {

@@ -58,3 +58,6 @@ const place_squares: List<Square> = Place.all.map(
 )
 
 pub fn Place.square(self) -> Square { place_squares[Int(self)] }
+
+// The squares that are kept within reach are the ones where the places are drawn.
+claim every place: Place { original[place.square()] == :place(place) }

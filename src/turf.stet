@@ -30,6 +30,10 @@ pub fn surface_of(feature: Feature, wear: Wear, wetness: Wetness) -> Surface {
   // Mud takes both feet and rain.
   claim if result == :mud { wear > 0 and wetness != :dry }
 
+  // Ground that nobody has worn never looks worn, and rain always turns a worn-out patch to mud.
+  claim if wear == 0 { result is not :flattened | :thin | :bare }
+  claim if feature is :lawn | :bed and wear == max_wear and wetness == :soaked { result == :mud }
+
   lawn = lawn_surface(wear, wetness)
   match feature {
     :lawn => lawn
