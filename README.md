@@ -79,7 +79,7 @@ flowers that people pass, and 40 for a public with nothing to complain of. Gold 
   more. The shed holds exactly the rest. Until the competition, an order to place or lift is refused
   just when it would leave you short or cut a place off. It's then not done at all, and otherwise
   it's done whole, and changes only the layout. Looking at maps or reports changes nothing. Reading
-  the order, wording the reply, and what each month delivers are only tested.
+  the order, counting what's placed, wording the reply and what each month delivers are only tested.
 - **Time.** The game ends after exactly five years of 365 days. `next N` passes N months, or as many
   as are left, and nothing changes the park after that.
 - **Maps.** Given the days and the kind of visitor, the counts behind `paths` are exactly the number
@@ -97,6 +97,7 @@ else outside it, so a game depends only on its seed and its orders.
 - That each day gets its own season's growth, and the errands of its year and its day of the week. A
   year's wear is replayed from the diary with a model.
 - The weather, who comes, the town's plans, complaints, marks and the wording of reports.
+- That `next N` tells all that single months do, and the keeper's work never changes who comes.
 - That trails draw people in and mud widens them.
 - That the judges call each June and give their result once, doing nothing wins nothing, and gold
   can be won. Scripts play whole games for these.

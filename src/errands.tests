@@ -24,6 +24,12 @@ test "nobody makes for a bench or lawn that's hedged off" (seed: u32) {
   expect seats(Layout.of(features), fine, seed).all(seat => not squares("b2 a3").has(seat))
 }
 
+test "a big enough crowd sits on every bench and all of the lawn" {
+  layout = Layout.of(park_with(:bench, "c3 p12"))
+  taken = outings([lunch(:market, 10_000, 0)], layout, fine, 1).filter_map(outing => outing.seat)
+  expect Set.of(taken) == Set.of(layout.reachable(:bench) + layout.reachable(:lawn))
+}
+
 test "with nowhere else to sit, people sit by the fountain" {
   var paved = plan.original
   for edit feature in paved {

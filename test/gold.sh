@@ -19,3 +19,7 @@ done | "$PROGRAM" --seed 2 > out
 
 tail -n 9 out
 grep -qF 'A gold medal!' out
+
+# All that work changes neither the weather nor how many come.
+grep 'rainy day' out > crowds
+echo 'next 60' | "$PROGRAM" --seed 2 | grep 'rainy day' | diff crowds -

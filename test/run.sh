@@ -32,3 +32,10 @@ yes 'next 5' | head -n 12 | "$PROGRAM" --seed 1 > by_fives  # These start in eve
 told monthly > expected
 told at_once | diff expected -
 told by_fives | diff expected -
+
+# Nothing is planned for after the competition, and the last year's errands stay on the list.
+printf 'next 48\nerrands\nnext 12\nerrands\n' | "$PROGRAM" --seed 1 > last_year
+[ "$(grep -c 'Next July' last_year)" = 0 ]
+errands() { sed -n "/^-- $1/,/^\$/p" last_year | grep '^  [0-9]/'; }
+errands 'July, year 5' > during
+errands 'The five years are up' | diff during -
