@@ -5,6 +5,14 @@ The spec is a short brief, so these are decisions that the owner may want to cha
 - Is a game meant to be saved? The spec doesn't say so, and the program touches no files.
 - Must only the gates stay reachable? Here the places that errands lead to, such as the playground,
   must too. Lawn and benches may be hedged off.
+- Should a last-minute cover-up count? The lawn is judged on the day, so moving slabs onto worn
+  patches in the last June gains several marks, and can turn silver into gold. The judges could
+  count the covered wear, or average the lawn over the year as they do the flowers.
+- Should a new bed start in flower? One that's planted on thin or bare lawn is trampled at once, and
+  turns nobody aside. Planting could clear the wear, but then planting and lifting would mend any
+  lawn. Or the order could warn of it.
+- Should a picnic spot be trodden twice, on arriving and on leaving? It is now. Treading it once
+  would move a final score by a mark or two at most, in the games that were tried.
 
 ## Rules that must always hold
 1. The lawn only wears where someone really walked, and every step on it wears it.
@@ -22,9 +30,8 @@ The spec is a short brief, so these are decisions that the owner may want to cha
 - People step in eight directions, but not diagonally past the corner of a hedge, a tree or the pond.
 - Beds and benches put people off but don't block them, so they never count as a fence.
 - Everyone finds the ground as it was in the morning. The day's wear shows the next day.
-- A stop partway through an errand, such as a picnic spot, is trodden twice: on arriving and on leaving.
 - Wet lawn wears faster than dry, and a flower bed faster still. A bed that's worn thin is trampled,
-  and is walked like worn lawn until it recovers.
+  and is walked like worn lawn until it recovers. The map shows it as `xx` even when it's mud.
 - Bare lawn is mud when the ground is damp or soaked, and thin lawn when it's soaked.
 - Grass mends fastest in spring, and not at all in December or January, or under a slab or a bench.
   Covering a worn patch hides it, but the wear is still there when the cover is lifted.
@@ -38,6 +45,8 @@ The spec is a short brief, so these are decisions that the owner may want to cha
 - Each July after the first, the town opens something that adds errands. The seed decides the order.
 - Grown-ups complain of stepping in mud, and of finding no bench. Commuters and children complain of
   a walk that's over a quarter longer than it would be in an empty field.
+- The judges round down, so a bed that's admired on all days but one counts as none. Until anybody
+  has come, the public counts as content.
 - `paths` draws past walks over today's layout, so a new hedge can carry a mark. From one person a
   day to just under ten, the mark is the nearest digit.
 - Orders may be in either case, and `next`, `map`, `paths`, `follow`, `errands`, `judges` and `quit`
