@@ -45,8 +45,8 @@ The spec is a short brief, so these are decisions that the owner may want to cha
 - Each July after the first, the town opens something that adds errands. The seed decides the order.
 - Grown-ups complain of stepping in mud, and of finding no bench. Commuters and children complain of
   a walk that's over a quarter longer than it would be in an empty field.
-- The judges round down, so a bed that's admired on all days but one counts as none. Until anybody
-  has come, the public counts as content.
+- The judges round averages down, so 15.9 beds admired a day count as 15. Until anybody has come,
+  the public counts as content.
 - `paths` draws past walks over today's layout, so a new hedge can carry a mark. From one person a
   day to just under ten, the mark is the nearest digit.
 - Orders may be in either case, and `next`, `map`, `paths`, `follow`, `errands`, `judges` and `quit`
