@@ -2,22 +2,14 @@
 
 ## Open questions
 The spec is a short brief, so these are decisions that the owner may want to change.
-- Is a game meant to be saved? The spec doesn't say so, and the program touches no files.
-- Must only the gates stay reachable? Here the places that errands lead to, such as the playground,
-  must too. Lawn and benches may be hedged off.
-- Should a last-minute cover-up count? The lawn is judged on the day, so moving slabs onto worn
-  patches in the last June gains several marks, and can turn silver into gold. The judges could
-  count the covered wear, or average the lawn over the year as they do the flowers.
 - Should a new bed start in flower? One that's planted on thin or bare lawn is trampled at once, and
   turns nobody aside. Planting could clear the wear, but then planting and lifting would mend any
   lawn. Or the order could warn of it.
-- Should a picnic spot be trodden twice, on arriving and on leaving? It is now. Treading it once
-  would move a final score by a mark or two at most, in the games that were tried.
 
 ## Rules that must always hold
 1. The lawn only wears where someone really walked, and every step on it wears it.
 2. Every visitor takes the easiest route by their own preferences, given the ground that day.
-3. Every gate can be reached from every other, whatever I plant.
+3. Every gate and landmark can be reached from every other, whatever I plant.
 4. A worn patch is easier to walk than fresh grass, until rain turns it to mud.
 5. I can't place what I haven't got, and an order that's refused costs me nothing.
 6. The maps show where people really went.
@@ -29,6 +21,8 @@ The spec is a short brief, so these are decisions that the owner may want to cha
   last map.
 - People step in eight directions, but not diagonally past the corner of a hedge, a tree or the pond.
 - Beds and benches put people off but don't block them, so they never count as a fence.
+- Lawn and benches may be hedged off.
+- A picnic spot, like any stop partway through an errand, is trodden twice, since people linger there.
 - Everyone finds the ground as it was in the morning. The day's wear shows the next day.
 - Wet lawn wears faster than dry, and a flower bed faster still. A bed that's worn thin is trampled,
   and is walked like worn lawn until it recovers. The map shows it as `xx` even when it's mud.
@@ -45,6 +39,7 @@ The spec is a short brief, so these are decisions that the owner may want to cha
 - Each July after the first, the town opens something that adds errands. The seed decides the order.
 - Grown-ups complain of stepping in mud, and of finding no bench. Commuters and children complain of
   a walk that's over a quarter longer than it would be in an empty field.
+- The lawn is judged as it looks on the day, so dressing it up in the last June is fair.
 - The judges round averages down, so 15.9 beds admired a day count as 15. Until anybody has come,
   the public counts as content.
 - `paths` draws past walks over today's layout, so a new hedge can carry a mark. From one person a

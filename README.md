@@ -6,8 +6,8 @@ follow. You have a little paving, a few hedges and a garden competition in five 
     stet build -o tmp/grass
     tmp/grass
 
-The game reads one order to a line. `--seed N` plays the same weather and visitors again, so a list
-of orders replays a game:
+The game reads one order to a line. Nothing is saved, so quitting loses the game. `--seed N` plays
+the same weather and visitors again, so a list of orders replays a game:
 
     printf 'next 3\npave q6-u2\nbed b6-e6\nnext\n' | tmp/grass --seed 1
 
