@@ -284,3 +284,45 @@ test "the town's news is told even in a month that the keeper hurries past" {
   expect told.count("The council has sent another ") == 13
   expect told.count("The ground is ") == 1 and told.contains(play.answer("map"))
 }
+
+fn too_worn(names: Str) -> Text {
+  "Too worn to flower: {names}. A bed there turns nobody aside until the ground mends."
+}
+
+test "beds on worn lawn are planted with a warning, but not those on lawn that's only flattened" {
+  var play = Session(1)
+  _ = play.answer("next")
+  expect play.answer("bed t3 g3 s4") == "Changed 3 squares.\n{too_worn("t3 s4")}"
+  shown = symbols_in(play.answer("map"))
+  expect helpers.squares("t3 g3 s4").map(square => shown[square]) == ["xx", "**", "xx"]
+  expect play.answer("bed t3") == "Changed 0 squares."
+}
+
+test "the warning comes under what was passed over" {
+  var play = Session(1)
+  _ = play.answer("next")
+  expect play.answer("bed u2-v1")
+    == "Changed 1 square. Passed over v1: gates, landmarks, trees and the pond stay.\n{too_worn("u2")}"
+}
+
+test "an order that's refused has no warning" {
+  var play = Session(1)
+  _ = play.answer("next")
+  expect play.answer("bed q6-u2") == "Refused: you're 1 bed short."
+}
+
+test "the warning is the same on soaked ground, and counts wear that was hidden" {
+  var play = Session(1)
+  expect play.answer("next 3").contains("The ground is soaked.")
+  expect play.answer("bed r3 u3") == "Changed 2 squares.\n{too_worn("r3")}"
+  for cover in ["pave", "bench", "hedge"] {
+    expect play.answer("{cover} t3") == "Changed 1 square."
+    expect play.answer("bed t3") == "Changed 1 square.\n{too_worn("t3")}"
+  }
+}
+
+test "the warning names each bed once, in the order given" {
+  var play = Session(1)
+  _ = play.answer("next")
+  expect play.answer("bed s4 r5-u2 t3") == "Changed 4 squares.\n{too_worn("s4 r5 t3 u2")}"
+}
