@@ -1,3 +1,4 @@
+import random
 import ./calendar { Wetness }
 import ./helpers { symbols_in }
 import ./judging { Complaint }
@@ -325,4 +326,32 @@ test "the warning names each bed once, in the order given" {
   var play = Session(1)
   _ = play.answer("next")
   expect play.answer("bed s4 r5-u2 t3") == "Changed 4 squares.\n{too_worn("s4 r5 t3 u2")}"
+}
+
+// The orders share a few squares, mostly worn, so that they cover and uncover each other's work.
+test "an order warns of just those beds that it makes the map show as trampled" (seed: u32) {
+  set_time_limit(120s)
+  var play = Session(seed), rng = random.new(seed)
+  _ = play.answer("next")
+  everywhere = List.filled_by(grid.area, square => Square(square))
+  worn = everywhere.filter(square => play.game.park.turf.wear[square] > 0)
+  plot = rng.sample(worn, 6) + rng.sample(everywhere, 1)
+  for _ in 0..12 {
+    verbs = ["bed", "bed", "bed", "pave", "hedge", "bench", "lift"]
+    ordered = List.filled_by(rng.between(1, 4), _ => plot[rng.below(plot.size)])
+    order = "{verbs[rng.below(verbs.size)]} {ordered.map(grid.name_of).join(" ")}"
+    before = symbols_in(play.answer("map"))
+    reply = play.answer(order)
+    after = symbols_in(play.answer("map"))
+
+    var names = List<Text>()
+    for square in ordered {
+      if before[square] != "xx" and after[square] == "xx" {
+        names.push_unique(grid.name_of(square))
+      }
+    }
+
+    warning = if names.is_empty() { "" } else { "\n{too_worn(names.join(" "))}" }
+    expect reply == reply.lines()[0] + warning
+  }
 }
