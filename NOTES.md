@@ -1,10 +1,7 @@
 # Notes
 
 ## Open questions
-The spec is a short brief, so these are decisions that the owner may want to change.
-- Should a new bed start in flower? One that's planted on thin or bare lawn is trampled at once, and
-  turns nobody aside. Planting could clear the wear, but then planting and lifting would mend any
-  lawn. Or the order could warn of it.
+None.
 
 ## Rules that must always hold
 1. The lawn only wears where someone really walked, and every step on it wears it.
@@ -14,6 +11,7 @@ The spec is a short brief, so these are decisions that the owner may want to cha
 5. I can't place what I haven't got, and an order that's refused costs me nothing.
 6. The maps show where people really went.
 7. The competition is judged after exactly five years, and the same seed and orders give the same game.
+8. I'm warned of every bed that's trampled as I plant it, and of no other.
 
 ## Other rules that a player would notice
 - A year runs from July to June, and the judges give trial marks each June before the last.
@@ -26,6 +24,9 @@ The spec is a short brief, so these are decisions that the owner may want to cha
 - Everyone finds the ground as it was in the morning. The day's wear shows the next day.
 - Wet lawn wears faster than dry, and a flower bed faster still. A bed that's worn thin is trampled,
   and is walked like worn lawn until it recovers. The map shows it as `xx` even when it's mud.
+- Planting clears no wear, even wear that a slab, a bench or a hedge was hiding. The order is still
+  done, and a line under the reply names its new beds that show as `xx`, once each, in the order
+  given. The weather makes no difference, and a refused order has no such line.
 - Bare lawn is mud when the ground is damp or soaked, and thin lawn when it's soaked.
 - Grass mends fastest in spring, and not at all in December or January, or under a slab or a bench.
   Covering a worn patch hides it, but the wear is still there when the cover is lifted.

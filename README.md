@@ -51,8 +51,11 @@ That game's fourth month goes like this:
 
 Commuters like paving, joggers like bare earth, and children like mud and hardly notice flowers.
 Some of each mind the sign more than others. Watch where they go before you spend your slabs, and
-remember that the last keeper's paths can be lifted. The judges give 40 marks for the lawn, 20 for
-flowers that people pass, and 40 for a public with nothing to complain of. Gold takes 80.
+remember that the last keeper's paths can be lifted. A bed on thin or bare lawn is trampled from the
+start and turns nobody aside, so the game warns you when you plant one.
+
+The judges give 40 marks for the lawn, 20 for flowers that people pass, and 40 for a public with
+nothing to complain of. Gold takes 80.
 
 ## What's proved
 - **Wear.** A square is only ever worn if somebody's route crossed it, and it only gets more worn on
@@ -80,6 +83,9 @@ flowers that people pass, and 40 for a public with nothing to complain of. Gold 
   just when it would leave you short or cut a place off. It's then not done at all, and otherwise
   it's done whole, and changes only the layout. Looking at maps or reports changes nothing. Reading
   the order, counting what's placed, wording the reply and what each month delivers are only tested.
+- **Warnings.** Given the park before and after an order, the squares picked for "Too worn to flower"
+  are just the order's new beds whose symbol is `xx`, in any weather. Printing that line, with each
+  square once and in order, is only tested, against the map.
 - **Time.** The game ends after exactly five years of 365 days. `next N` passes N months, or as many
   as are left, and nothing changes the park after that.
 - **Maps.** Given the days and the kind of visitor, the counts behind `paths` are exactly the number

@@ -6,7 +6,7 @@ import ./plan { Feature, Features }
 import ./turf { Surface }
 import ./visitors { Ground }
 
-fn symbol_of(feature: Feature, surface: Surface) -> Str {
+pub fn symbol_of(feature: Feature, surface: Surface) -> Str {
   match feature {
     :lawn => lawn_symbol(surface)
     :bed => if surface == :flowers { "**" } else { "xx" }

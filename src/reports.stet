@@ -7,7 +7,7 @@ import ./game { Game, Turn }
 import ./grid { Square }
 import ./layout { CutOff }
 import ./maps
-import ./park { Day, Visit }
+import ./park { Day, Park, Visit }
 import ./plan { Features }
 import ./town { Development }
 import ./turf { Surface }
@@ -181,14 +181,40 @@ fn stop_name(stop: Stop) -> Text {
 }
 
 // Says what came of an order for these squares.
-pub fn work_done(before: Features, after: Features, squares: [Square]) -> Text {
+pub fn work_done(before: Features, after: Park, squares: [Square]) -> Text {
+  summary = changes(before, after.layout.features, squares)
+  trampled = trampled_as_planted(before, after, squares)
+  if trampled.is_empty() { return summary }
+  warning = "Too worn to flower: {names_of(trampled)}."
+  "{summary}\n{warning} A bed there turns nobody aside until the ground mends."
+}
+
+fn changes(before: Features, after: Features, squares: [Square]) -> Text {
   changed = squares.count(square => before[square] != after[square])
   fixed = squares.filter(square => not works.can_change(before[square]))
   summary = "Changed {changed.with_noun("square", "squares")}."
   if fixed.is_empty() { return summary }
-  names = fixed.map(square => grid.name_of(square)).join(" ")
-  "{summary} Passed over {names}: gates, landmarks, trees and the pond stay."
+  "{summary} Passed over {names_of(fixed)}: gates, landmarks, trees and the pond stay."
 }
+
+fn trampled_as_planted(before: Features, after: Park, squares: [Square]) -> List<Square> {
+  // These are just the order's new beds that the map shows as trampled, whatever the weather.
+  claim every wetness in Wetness.all {
+    every square, feature in after.layout.features {
+      result.has(square)
+        == (squares.has(square)
+          and feature != before[square]
+          and maps.symbol_of(feature, after.ground(wetness).surfaces[square]) == "xx")
+    }
+  }
+
+  surfaces = after.ground(:dry).surfaces
+  squares
+    .filter(square => before[square] != :bed and after.layout.features[square] == :bed)
+    .filter(square => surfaces[square] != :flowers)
+}
+
+fn names_of(squares: [Square]) -> Text { squares.map(grid.name_of).join(" ") }
 
 pub fn shortage(short: Shortage) -> Text {
   "Refused: you're {short.missing.with_noun(short.item.one, short.item.many)} short."

@@ -77,7 +77,7 @@ fn Session.rearrange(edit self, squares: [Square], item: Item?) -> Text {
     }
   }
 
-  reports.work_done(before, @game.park.layout.features, squares)
+  reports.work_done(before, @game.park, squares)
 }
 
 fn Session.pass_months(edit self, count: Count) -> Text {
