@@ -73,6 +73,19 @@ test "each month's complaints are told, and the judges can be asked at any time"
   expect play.answer("judges").starts_with("If the competition were today:")
 }
 
+test "the judges give no marks until a month has passed" {
+  var play = Session(1)
+  unopened = """
+    Nobody has come yet. Type next to open the gates.
+    Medals: gold 80, silver 65, bronze 45.
+
+    {verdicts.criteria}
+    """
+  expect play.answer("judges") == unopened
+  _ = play.answer("next 12")
+  expect play.answer("judges").contains("\n  Total    13/100\nMedals: ")
+}
+
 // July to September, with something of each kind, and beds where the children will trample them.
 fn after_a_summer(seed: u64) -> Session {
   var play = Session(seed)
