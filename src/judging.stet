@@ -84,6 +84,9 @@ pub type Percent = Int where 0 <= it <= 100
 // The lawn is judged as it is today, the flowers over the past year, and the public's opinion over
 // the keeper's whole time.
 pub fn inspect(grounds: Park) -> Inspection {
+  // There's nothing to judge until the park has been open.
+  proved require not grounds.diary.is_empty()
+
   past_year = grounds.diary.last_items(365)
   visits = grounds.diary.sum(day => day.visits.size)
   content = grounds.diary.sum(day => day.visits.count(visit => is_content(day, visit)))
