@@ -41,8 +41,9 @@ None.
 - Grown-ups complain of stepping in mud, and of finding no bench. Commuters and children complain of
   a walk that's over a quarter longer than it would be in an empty field.
 - The lawn is judged as it looks on the day, so dressing it up in the last June is fair.
-- The judges round averages down, so 15.9 beds admired a day count as 15. Until anybody has come,
-  the public counts as content.
+- The judges round averages down, so 15.9 beds admired a day count as 15.
+- Until a month has passed, `judges` says that nobody has come in place of giving marks. It still
+  lists the medals, and says what the marks are for.
 - `paths` draws past walks over today's layout, so a new hedge can carry a mark. From one person a
   day to just under ten, the mark is the nearest digit.
 - Orders may be in either case, and `next`, `map`, `paths`, `follow`, `errands`, `judges` and `quit`

@@ -46,7 +46,7 @@ That game's fourth month goes like this:
 | `paths`, `paths children`, `paths all` | Maps where people walked last month, or in all your time |
 | `follow jogger`, `follow child 20` | Shows one of last month's visitors: their errand, route and preferences |
 | `errands` | Lists who is going where, and what the town opens next July |
-| `judges` | Gives today's marks, and says what they're for |
+| `judges` | Gives today's marks, once a month has passed, and says what they're for |
 | `help`, `quit` | Lists the orders, or ends the game |
 
 Commuters like paving, joggers like bare earth, and children like mud and hardly notice flowers.
@@ -87,7 +87,8 @@ nothing to complain of. Gold takes 80.
   are just the order's new beds whose symbol is `xx`, in any weather. Printing that line, with each
   square once and in order, is only tested, against the map.
 - **Time.** The game ends after exactly five years of 365 days. `next N` passes N months, or as many
-  as are left, and nothing changes the park after that.
+  as are left, and nothing changes the park after that. The judges never inspect a park that hasn't
+  opened.
 - **Maps.** Given the days and the kind of visitor, the counts behind `paths` are exactly the number
   of people who crossed each square. A square's symbol has a mark just when its count isn't zero, or
   in `follow`, just when some leg of the errand crossed it. Gates and landmarks keep their names.

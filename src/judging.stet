@@ -92,12 +92,8 @@ pub fn inspect(grounds: Park) -> Inspection {
   content = grounds.diary.sum(day => day.visits.count(visit => is_content(day, visit)))
   Inspection {
     blemishes: grounds.ground(:dry).surfaces.sum(surface => Int(blemish(surface))),
-    admired_beds: if past_year.is_empty() {
-      0
-    } else {
-      past_year.sum(admired_beds) / past_year.size
-    },
-    content_percent: if visits == 0 { 100 } else { 100 * content / visits },
+    admired_beds: past_year.sum(admired_beds) / past_year.size,
+    content_percent: 100 * content / visits,
   }
 }
 

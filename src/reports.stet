@@ -11,7 +11,7 @@ import ./park { Day, Park, Visit }
 import ./plan { Features }
 import ./town { Development }
 import ./turf { Surface }
-import ./verdicts
+import ./verdicts { nobody_yet }
 import ./visitors { Kind }
 import ./works { Item, Shortage }
 
@@ -44,8 +44,6 @@ pub const help = """
   Landmarks: Fo fountain, Ba bandstand, Pl playground, Ki kiosk.
   They must all stay within reach of each other.
   """
-
-const nobody_yet = "Nobody has come yet. Type next to open the gates."
 
 pub fn date(turn: Turn) -> Text { "{game.month_of(turn).title}, year {game.year_of(turn)}" }
 

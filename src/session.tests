@@ -66,9 +66,8 @@ test "the errands are listed, with those that next July will bring" {
   expect listed.contains("Next July, the town opens ")
 }
 
-test "each month's complaints are told, and the judges can be asked at any time" {
+test "each month's complaints are told, and the judges can be asked after the first" {
   var play = Session(1)
-  expect play.answer("judges").contains("\n  Lawn     40/40   0 blemishes\n")
   expect play.answer("next").contains("\n  Complaints: the long way round ")
   expect play.answer("judges").starts_with("If the competition were today:")
 }
@@ -84,6 +83,10 @@ test "the judges give no marks until a month has passed" {
   expect play.answer("judges") == unopened
   _ = play.answer("next 12")
   expect play.answer("judges").contains("\n  Total    13/100\nMedals: ")
+
+  var busy = Session(1)
+  _ = busy.answer("bed c6")
+  expect busy.answer("judges") == unopened
 }
 
 // July to September, with something of each kind, and beds where the children will trample them.

@@ -12,16 +12,23 @@ pub fn complaints(days: [Day]) -> Text {
   if heard.is_empty() { "No complaints." } else { "Complaints: {heard.join(", ")}." }
 }
 
+pub const nobody_yet = "Nobody has come yet. Type next to open the gates."
+
 // The result once the five years are up, and until then how the park would do today.
 pub fn verdict(state: Game) -> Text {
+  if state.turn == 0 { return "{nobody_yet}\n{medals()}" }
   inspection = judging.inspect(state.park)
   medal = judging.medal_for(inspection.total())
   if state.is_over() {
     return "THE GARDEN COMPETITION\n{scorecard(inspection)}\n{citation(medal)}"
   }
 
+  "If the competition were today:\n{scorecard(inspection)}\n{medals()}"
+}
+
+fn medals() -> Text {
   needed = Medal.all.map(prize => "{prize.name} {prize.marks}").join(", ")
-  "If the competition were today:\n{scorecard(inspection)}\nMedals: {needed}."
+  "Medals: {needed}."
 }
 
 fn scorecard(inspection: Inspection) -> Text {
