@@ -79,10 +79,11 @@ nothing to complain of. Gold takes 80.
   where the ground is both worn and wet. A patch that's worn right out is mud whenever it's soaked.
   How much wear each stage takes is only tested.
 - **Orders.** You own just what you began with and what's been delivered, and the park never holds
-  more. The shed holds exactly the rest. Until the competition, an order to place or lift is refused
-  just when it would leave you short or cut a place off. It's then not done at all, and otherwise
-  it's done whole, and changes only the layout. Looking at maps or reports changes nothing. Reading
-  the order, counting what's placed, wording the reply and what each month delivers are only tested.
+  more. Every item counts, on whichever square it stands, and the shed holds exactly the rest. Until
+  the competition, an order to place or lift is refused just when it would leave you short or cut a
+  place off. It's then not done at all, and otherwise it's done whole, and changes only the layout.
+  Looking at maps or reports changes nothing. Reading the order, wording the reply and what each
+  month delivers are only tested.
 - **Warnings.** Given the park before and after an order, the squares picked for "Too worn to flower"
   are just the order's new beds whose symbol is `xx`, in any weather. Printing that line, with each
   square once and in order, is only tested, against the map.

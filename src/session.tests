@@ -23,6 +23,7 @@ test "an order that's refused says why, and none of it is done" {
   var play = Session(1)
   before = (play.answer("map"), play.prompt())
   expect play.answer("pave a3-h3") == "Refused: you're 2 slabs short."
+  expect play.answer("bench x14 c3") == "Refused: you're 1 bench short."
   expect play.answer("hedge d1 e2 f1")
     == "Refused: there would be no way from School Gate to Station Gate."
   expect play.answer("bed a3 a3-c4") == "a3-c4 isn't along a row, a column or a diagonal."

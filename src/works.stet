@@ -26,7 +26,17 @@ pub table can_change(feature: Feature) -> Bool {
 }
 
 pub fn count_placed(features: Features, item: Item) -> Int {
+  claim (result == 0) == not features.has(item.feature)
+
   features.count(feature => feature == item.feature)
+}
+
+// No square is free. Wherever an item is put, it adds one to its own count and none to any other.
+pub proof fn every_square_counts(before: Features, after: Features, changed: Square, item: Item) {
+  require every square in 0..grid.area { square == changed or after[square] == before[square] }
+  require before[changed] != item.feature
+  claim count_placed(after, item)
+    == count_placed(before, item) + if after[changed] == item.feature { 1 } else { 0 }
 }
 
 // All that the keeper owns, whether it's in the park or the shed. What's in the shed is worked out

@@ -18,6 +18,16 @@ test "the last slab can be laid, but not one more" {
   }
 }
 
+test "with none left in the shed, there's no square where one more can be placed" {
+  item = each(Item.all)
+  emptied =
+    rearranged(Layout.original(), first_stock(), squares("e3 f3 g3 h3 i3 j3")[..item.spare], item)
+  for square, feature in emptied.features {
+    if feature == item.feature or feature is :tree | :pond | :place(_) { continue }
+    expect rearranged(emptied, first_stock(), [square], item) fails Shortage { missing: 1, .. }
+  }
+}
+
 test "a square costs nothing if it's named twice, or is already so" {
   expect shed(work(Layout.original(), "e3 e3 b7", :slab)) == [5, 6, 1, 4]
 }
