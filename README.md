@@ -65,8 +65,9 @@ nothing to complain of. Gold takes 80.
   wear. The rates of wear and growth are only tested.
 - **Routes.** From each stop of an errand to the next, no route is easier for that visitor than the
   one they take, on the ground as it was that morning. A step can go to any of the eight neighbors,
-  unless it would enter a hedge, a tree or the pond, or cut its corner. How a step's effort is worked
-  out is only tested, against a slow model.
+  unless it would enter a hedge, a tree or the pond, or cut its corner. A step's effort is its length,
+  5 or diagonally 7, times the sum of what the visitor minds its two squares, however hard they are.
+  How much each visitor minds each surface is only tested.
 - **Gates.** Every gate and landmark can always be reached from every other. They stay where they
   were drawn, as do the trees and the pond.
 - **Seats.** The search for benches and lawn finds just those that can be reached, and every visitor

@@ -46,10 +46,14 @@ pub spec fn is_route(open: Open, route: [Square], from: Square, to: Square) -> B
     and every i in 1..route.size { can_step(open, route[i - 1], route[i]) }
 }
 
+// What "easiest" is measured by. It doesn't call step_effort, or a slip there would go unnoticed.
 pub spec fn effort_of(efforts: Efforts, route: [Square]) -> Int {
   if route.size < 2 { return 0 }
   last = route.size - 1
-  effort_of(efforts, route[..last]) + step_effort(efforts, route[last - 1], route[last])
+  (from, to) = (route[last - 1], route[last])
+  is_diagonal = from % grid.width != to % grid.width and from / grid.width != to / grid.width
+  length = if is_diagonal { 7 } else { 5 }
+  effort_of(efforts, route[..last]) + length * (efforts[from] + efforts[to])
 }
 
 pub spec fn is_easiest(

@@ -64,10 +64,12 @@ fn least_effort(open: Open, efforts: Efforts, from: Square, to: Square) -> Int? 
 }
 
 test "the search agrees with a slow model" (seed: u32, from: Square, to: Square) {
+  // Everyday ground, the hardest that a visitor meets, and the hardest that the search allows.
+  hardest = each(60, 230, max_effort)
   var rng = random.new(seed), open: Open = [true; grid.area], efforts = even
   for square in 0..grid.area {
     open[square] = rng.below(4) > 0
-    efforts[square] = rng.between(1, 60)
+    efforts[square] = rng.between(1, hardest)
   }
 
   found = easiest_route(open, efforts, from, to).map(

@@ -60,6 +60,18 @@ test "a visitor is followed over the ground as they found it" {
   expect play.answer("follow commuter") == followed
 }
 
+test "a scrupulous commuter climbs over a bench, when that's easier than the flowers" {
+  var play = Session(1)
+  for order in ["hedge w1", "bed v2 u2", "bench u1", "next"] { _ = play.answer(order) }
+  followed = play.answer("follow commuter 1")
+  expect followed.contains(
+    " a scrupulous commuter (@) on dry ground.\nTerrace Gate > Station Gate\n"
+  )
+  expect followed.ends_with(", flowers 230.")
+  shown = symbols_in(followed)
+  expect helpers.squares("t1 u1 u2 v2").map(square => shown[square]) == ["@ ", "@T", "**", "**"]
+}
+
 test "the errands are listed, with those that next July will bring" {
   var play = Session(1)
   listed = play.answer("errands")
