@@ -11,6 +11,22 @@ fn way(kind: Kind, manners: Manners, ground: Ground, stops: Str) -> Text {
   legs.map(leg => leg.map(square => grid.name_of(square)).join(" ")).join(", ")
 }
 
+test "every visitor minds every surface by the whole of their tastes and their scruples" {
+  visitor = Visitor { kind: each(Kind.all), manners: each(Manners.all) }
+  surfaces: List<Surface> = [:paving, :bare, :thin, :flattened, :grass, :mud, :flowers, :bench]
+  tastes = match visitor.kind {
+    :commuter => [20, 23, 25, 28, 31, 80, 150, 200]
+    :jogger => [21, 20, 22, 25, 28, 60, 120, 200]
+    :child => [20, 21, 22, 24, 26, 17, 34, 200]
+  }
+
+  scruples = [0, 1, 2, 3, 5, 3, 20, 0]
+  guilt = [0, 1, 2, 4][Int(visitor.manners)]
+  for i, surface in surfaces {
+    expect visitor.effort(surface) == tastes[i] + guilt * scruples[i]
+  }
+}
+
 test "an errand visits its stops in order" {
   expect way(:child, :polite, lawn_with(:grass, ""), "a1 c1 c3") == "a1 b1 c1, c1 c2 c3"
 }
