@@ -5,10 +5,11 @@ None.
 
 ## Rules that must always hold
 1. The lawn only wears where someone really walked, and every step on it wears it.
-2. Every visitor takes the easiest route by their own preferences, given the ground that day.
+2. Every visitor takes the easiest route by their own preferences, given the ground that day,
+   however hard it is.
 3. Every gate and landmark can be reached from every other, whatever I plant.
 4. A worn patch is easier to walk than fresh grass, until rain turns it to mud.
-5. I can't place what I haven't got, and an order that's refused costs me nothing.
+5. I can't place what I haven't got, anywhere in the park, and a refused order costs me nothing.
 6. The maps show where people really went.
 7. The competition is judged after exactly five years, and the same seed and orders give the same game.
 8. I'm warned of every bed that's trampled as I plant it, and of no other.
