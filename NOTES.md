@@ -13,6 +13,10 @@ None.
 6. The maps show where people really went.
 7. The competition is judged after exactly five years, and the same seed and orders give the same game.
 8. I'm warned of every bed that's trampled as I plant it, and of no other.
+9. A surveyed walk is, square for square, the one that such a visitor would really take on that
+   ground, even where two routes are equally easy.
+10. Surveying changes nothing. It wears no lawn, never shows in `paths` or `follow`, and the game goes
+    on just as it would have without it.
 
 ## Other rules that a player would notice
 - A year runs from July to June, and the judges give trial marks each June before the last.
@@ -47,5 +51,23 @@ None.
   lists the medals, and says what the marks are for.
 - `paths` draws past walks over today's layout, so a new hedge can carry a mark. From one person a
   day to just under ten, the mark is the nearest digit.
-- Orders may be in either case, and `next`, `map`, `paths`, `follow`, `errands`, `judges` and `quit`
-  may be cut to their first letter. Blank lines are ignored, and the end of input ends the game.
+- `errands` lists its rows by number: the ten everyday ones, and then the town's as they're announced.
+  An errand keeps its number all game.
+- A survey sends one walker of each manners on every errand that's open this month, weekday or
+  weekend, on dry or soaked ground whatever today's weather. A lunch errand sends four to each bench
+  within reach and back, none when it's wet, and none to the lawn.
+- Next July's errands are only surveyed by number. Any number higher than `errands` shows gets just
+  "There's no errand N. Type errands for the list." Surveys work before the first month. After the
+  last, every survey gets "The competition is over.", whatever its number.
+- A survey's map compares its walks with the same survey of the park as the month began, with the
+  benches that were within reach then. Gates and landmarks keep their names. All that's under the map
+  is about the park as it stands, so a map with `-` on it can still have "No walks to survey."
+- Surveyed walkers mind mud and detours as real visitors do. Each errand with a complaint gets a line
+  that counts them and names every muddy square that they cross, including a muddy `xx`.
+- Only plain `survey` tells of benches and beds. Lunches are the open lunch errands' people on a
+  weekday or a weekend day, whichever is more. Only beds in flower are named. One is trodden if any
+  walk crosses it. Too few pass it if the errands with a walk on one of its eight neighbors have under
+  3 weekday people between them. A bed can be on both lists.
+- A survey's lists name each square once, row by row from the top, left to right.
+- Orders may be in either case, and `next`, `map`, `paths`, `follow`, `survey`, `errands`, `judges` and
+  `quit` may be cut to their first letter. Blank lines are ignored, and the end of input ends the game.
