@@ -6,7 +6,7 @@ import ./grid { Square }
 import ./layout
 import ./park { Day, Park }
 import ./plan { Features }
-import ./town { Town }
+import ./town { Numbered, Town }
 import ./works { Item, Stock }
 
 pub const years = 5
@@ -87,6 +87,16 @@ pub fn Game.pass_month(edit self) {
 
   @turn += 1
   if @turn < months { @stock.receive(works.delivery(month_of(@turn))) }
+}
+
+// The errands that people run this month, or after the competition, those of the last month.
+pub fn Game.open_errands(self) -> List<Numbered> {
+  @town.numbered_errands_in(min(year_of(@turn), years))
+}
+
+// The open errands, and then next July's, if that's before the competition.
+pub fn Game.announced_errands(self) -> List<Numbered> {
+  @town.numbered_errands_in(min(year_of(@turn) + 1, years))
 }
 
 pub fn Game.in_shed(self, item: Item) -> Int {

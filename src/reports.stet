@@ -9,7 +9,7 @@ import ./layout { CutOff }
 import ./maps
 import ./park { Day, Park, Visit }
 import ./plan { Features }
-import ./town { Development }
+import ./town { Development, Numbered }
 import ./turf { Surface }
 import ./verdicts { nobody_yet }
 import ./visitors { Kind }
@@ -154,21 +154,21 @@ fn planned(state: Game) -> Development? {
 }
 
 pub fn errand_list(state: Game) -> Text {
-  year = if state.is_over() { game.years } else { game.year_of(state.turn) }
-  current =
-    "The most people a day, on weekdays/at weekends:\n{errand_table(state.town.errands_in(year))}"
+  open = state.open_errands()
+  current = "The most people a day, on weekdays/at weekends:\n{errand_table(open)}"
   coming = planned(state) else return current
-  "{current}\n\nNext July, the town opens {coming.title}:\n{errand_table(coming.errands())}"
+  added = errand_table(state.announced_errands()[open.size..])
+  "{current}\n\nNext July, the town opens {coming.title}:\n{added}"
 }
 
-fn errand_table(listed: [Errand]) -> Text {
-  listed
-    .sorted_by(errand => Int(errand.kind))
-    .map(errand => {
-      stops = errand.stops.map(stop => stop_name(stop)).join(" > ")
-      "  {errand.weekday}/{errand.weekend} {errand.kind.plural.pad_end(9)}  {stops}"
-    })
-    .join("\n")
+fn errand_table(rows: [Numbered]) -> Text {
+  rows.map(row => errand_row(row.number, row.errand)).join("\n")
+}
+
+fn errand_row(number: Int, errand: Errand) -> Text {
+  label = "{number}."
+  stops = errand.stops.map(stop => stop_name(stop)).join(" > ")
+  "{label.pad_end(3)}  {errand.weekday}/{errand.weekend} {errand.kind.plural.pad_end(9)}  {stops}"
 }
 
 fn stop_name(stop: Stop) -> Text {

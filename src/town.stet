@@ -45,3 +45,11 @@ pub fn Town.opening_in(self, year: Int) -> Development? { @developments.get(year
 pub fn Town.errands_in(self, year: Int) -> List<Errand> {
   errands.everyday + @developments.first_items(year - 1).flat_map(opened => opened.errands())
 }
+
+pub data Numbered { number: Int, errand: Errand }
+
+// Each year's errands begin with the last year's, so an errand keeps its number all game.
+pub fn Town.numbered_errands_in(self, year: Int) -> List<Numbered> {
+  listed = @errands_in(year)
+  List.filled_by(listed.size, i => Numbered { number: i + 1, errand: listed[i] })
+}

@@ -36,6 +36,11 @@ told by_fives | diff expected -
 # Nothing is planned for after the competition, and the last year's errands stay on the list.
 printf 'next 48\nerrands\nnext 12\nerrands\n' | "$PROGRAM" --seed 1 > last_year
 [ "$(grep -c 'Next July' last_year)" = 0 ]
-errands() { sed -n "/^-- $1/,/^\$/p" last_year | grep '^  [0-9]/'; }
+errands() { sed -n "/^-- $1/,/^\$/p" last_year | grep -E '^[0-9]+\. +[0-9]/'; }
 errands 'July, year 5' > during
 errands 'The five years are up' | diff during -
+
+# The rows are numbered in order, and no number ever stands for two errands.
+[ "$(cut -d . -f 1 during)" = "$(seq 17)" ]
+for _ in 1 2 3 4 5; do printf 'errands\nnext 12\n'; done | "$PROGRAM" --seed 1 > yearly
+[ "$(grep -F ' > ' yearly | sort -u)" = "$(sort during)" ]
