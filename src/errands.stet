@@ -23,6 +23,8 @@ pub fn lunch(gate: Place, weekday: Size, weekend: Size) -> Errand {
   Errand { kind: :commuter, stops: [:at(gate), :seat, :at(gate)], weekday, weekend }
 }
 
+pub fn Errand.is_lunch(self) -> Bool { @stops.has(:seat) }
+
 pub const everyday: List<Errand> = [
   errand(:commuter, [:terrace, :station], weekday: 7, weekend: 1),
   errand(:commuter, [:market, :station], weekday: 5, weekend: 2),
@@ -56,7 +58,7 @@ pub proof fn Outing.has_a_way(self, layout: Layout) {
 
 // The chance in 100 that someone who might run this errand does.
 fn turnout(errand: Errand, weather: Weather) -> Int {
-  if errand.stops.has(:seat) {
+  if errand.is_lunch() {
     return if weather.wetness == :dry { 80 } else { 0 }
   }
 

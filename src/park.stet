@@ -61,12 +61,28 @@ pub fn Park.ground(self, wetness: Wetness) -> Ground {
         == turf.surface_of(@layout.features[square], @turf.wear[square], wetness)
   }
 
+  ground_of(@layout, @turf, wetness)
+}
+
+pub fn ground_of(laid_out: Layout, worn: Turf, wetness: Wetness) -> Ground {
   var surfaces: [Surface; grid.area] = [:grass; grid.area]
-  for square, feature in @layout.features {
-    surfaces[square] = turf.surface_of(feature, @turf.wear[square], wetness)
+  for square, feature in laid_out.features {
+    surfaces[square] = turf.surface_of(feature, worn.wear[square], wetness)
   }
 
-  Ground { open: layout.open_squares(@layout.features), surfaces }
+  Ground { open: layout.open_squares(laid_out.features), surfaces }
+}
+
+// Real and imagined visitors both find their way here, so that they break ties alike.
+pub fn visits_of(outings: [Outing], laid_out: Layout, ground: Ground) -> List<Visit> {
+  proved require every outing in outings { outing.can_be_run(laid_out) }
+  proved require ground.open == layout.open_squares(laid_out.features)
+
+  prove every outing in outings { visitors.can_walk(ground.open, outing.stops) } by {
+    outing.has_a_way(laid_out)
+  }
+
+  outings.map(outing => Visit { outing, legs: outing.visitor.walk(ground, outing.stops) })
 }
 
 // Everyone finds the ground as it was in the morning, so the order that they come in doesn't
@@ -105,11 +121,7 @@ pub fn Park.pass_day(edit self, month: Month, weather: Weather, outings: [Outing
 
   ground = @ground(weather.wetness)
   prove ground.open == layout.open_squares(@layout.features)
-  prove every outing in outings { visitors.can_walk(ground.open, outing.stops) } by {
-    outing.has_a_way(@layout)
-  }
-
-  visits = outings.map(outing => Visit { outing, legs: outing.visitor.walk(ground, outing.stops) })
+  visits = visits_of(outings, @layout, ground)
   today = Day { weather, layout: @layout, ground, visits }
   @turf.regrow(@layout.features, month)
   tread_routes(edit @turf, today)

@@ -1,0 +1,48 @@
+// Sends imagined walkers over the park, to see where real ones would go.
+import ./calendar { Wetness }
+import ./errands { Errand, Outing }
+import ./grid { Square }
+import ./layout { Layout }
+import ./park { Visit }
+import ./town { Numbered }
+import ./turf { Turf }
+import ./visitors { Ground, Manners, Visitor }
+
+// An errand, and the walks of everyone who was sent on it.
+pub data Trial { number: Int, errand: Errand, walks: List<Visit> }
+
+pub data Survey { layout: Layout, ground: Ground, trials: List<Trial> }
+
+pub fn Survey.of(layout: Layout, turf: Turf, wetness: Wetness, chosen: [Numbered]) -> Survey {
+  ground = park.ground_of(layout, turf, wetness)
+  trials = chosen.map(row => {
+    walks = park.visits_of(outings_on(row.errand, layout, wetness), layout, ground)
+    Trial { number: row.number, errand: row.errand, walks }
+  })
+
+  Survey { layout, ground, trials }
+}
+
+// Nobody eats out on wet ground, and picnics on the lawn are left out.
+fn outings_on(errand: Errand, layout: Layout, wetness: Wetness) -> List<Outing> {
+  if not errand.is_lunch() { return one_of_each(errand, none) }
+  if wetness != :dry { return [] }
+  layout.reachable(:bench).flat_map(bench => one_of_each(errand, bench))
+}
+
+fn one_of_each(errand: Errand, seat: Square?) -> List<Outing> {
+  stops = errand.stops.map(stop => match stop {
+    :at(place) => place.square()
+    :seat => seat else panic("a lunch is given a bench")
+  })
+
+  Manners.all.map(manners => Outing {
+    visitor: Visitor { kind: errand.kind, manners },
+    stops,
+    seat,
+  })
+}
+
+pub fn Survey.crosses(self, square: Square) -> Bool {
+  @trials.any(trial => trial.walks.any(walk => walk.crosses(square)))
+}

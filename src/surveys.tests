@@ -1,0 +1,57 @@
+import random
+import ./game { Game }
+import ./helpers { at, park_with, squares }
+import ./works { Item }
+
+fn sent_on(errand: Errand, layout: Layout, wetness: Wetness) -> List<Outing> {
+  survey = Survey.of(layout, Turf(), wetness, [Numbered { number: 1, errand }])
+  survey.trials[0].walks.map(walk => walk.outing)
+}
+
+test "one walker of each manners is sent, however many really come and whatever the ground" {
+  weekend_run = errands.errand(:jogger, [:school, :kiosk, :canal], weekday: 0, weekend: 9)
+  sent = sent_on(weekend_run, Layout.original(), each(:dry, :soaked))
+  expect sent.map(outing => outing.visitor.manners) == [:careless, :hurried, :polite, :scrupulous]
+  expect sent.all(outing => outing.visitor.kind == :jogger and outing.stops == squares("e1 j12 z7"))
+}
+
+test "a lunch sends four to each bench within reach and back, and none when it's wet" {
+  var features = park_with(:hedge, "c2 b3 a4")
+  for bench in squares("b2 g3 p12") { features[bench] = :bench }
+  lunch = errands.lunch(:market, weekday: 1, weekend: 0)
+  expect sent_on(lunch, Layout.of(features), :dry).map(outing => outing.stops)
+    == List.filled(4, squares("m14 g3 m14")) + List.filled(4, squares("m14 p12 m14"))
+  expect sent_on(lunch, Layout.of(features), :soaked).is_empty()
+  expect sent_on(lunch, Layout.original(), :dry).is_empty()
+}
+
+// The first day of a month finds the ground as the survey did. Fresh lawn is full of ties.
+test "the next day's real visitors walk just where the survey said" (seed: u32) {
+  set_time_limit(120s)
+  var state = Game(seed), rng = random.new(seed)
+  for _ in 0..rng.below(2) { state.pass_month() }
+  for i in 0..16 {
+    state.rearrange([rng.below(grid.area)], Item.all[i % 4]) catch _ {}
+  }
+
+  listed = state.town.numbered_errands_in(game.years)
+  layout = state.park.layout
+  for wetness in [Wetness.dry, Wetness.soaked] {
+    surveyed =
+      Survey.of(layout, state.park.turf, wetness, listed).trials.flat_map(trial => trial.walks)
+    weather = calendar.Weather { is_raining: false, wetness }
+    outings = errands.outings_of_day(
+      listed.map(row => row.errand),
+      layout,
+      weather,
+      rng.below(2) == 0,
+      edit rng,
+    )
+    var grounds = copy state.park
+    grounds.pass_day(:april, weather, outings)
+    for visit in grounds.diary[state.park.diary.size].visits {
+      is_picnic = visit.outing.seat is some(seat) and layout.features[seat] != :bench
+      expect surveyed.has(visit) == not is_picnic
+    }
+  }
+}
