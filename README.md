@@ -45,7 +45,8 @@ That game's fourth month goes like this:
 | `map`, `map wet` | Shows the park today, or as it would be after rain |
 | `paths`, `paths children`, `paths all` | Maps where people walked last month, or in all your time |
 | `follow jogger`, `follow child 20` | Shows one of last month's visitors: their errand, route and preferences |
-| `errands` | Lists who is going where, and what the town opens next July |
+| `survey`, `survey wet joggers`, `survey 4` | Maps where people would walk on dry or soaked ground: everyone, one kind or one errand |
+| `errands` | Lists by number who is going where, and what the town opens next July |
 | `judges` | Gives today's marks, once a month has passed, and says what they're for |
 | `help`, `quit` | Lists the orders, or ends the game |
 

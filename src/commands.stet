@@ -1,4 +1,5 @@
 // Reads a line that the player has typed.
+import ./calendar { Wetness }
 import ./grid { Square }
 import ./visitors { Kind }
 import ./works { Item }
@@ -10,6 +11,7 @@ pub type Command =
   | wet_map
   | paths(kind: Kind?, period: Period)
   | follow(kind: Kind, number: Count)
+  | survey(wetness: Wetness, selection: Selection)
   | errands
   | judges
   | help
@@ -17,6 +19,10 @@ pub type Command =
 
 pub type Period = last_month | all_time
 pub type Count = Int where it >= 1
+
+// Which errands to survey. A number stays as digits, since one that's too big for an Int gets the
+// same answer as any other that's too high.
+pub type Selection = all_open | of_kind(Kind) | numbered(digits: Text)
 
 // The message is for the player.
 pub data Unclear { message: Text }
@@ -41,6 +47,11 @@ pub fn parse(line: Str) -> Command {
     ["follow" | "f"] => fail Unclear { message: "Say who, as in: follow jogger" }
     ["follow" | "f", who] => :follow(parse_kind(who), 1)
     ["follow" | "f", who, number] => :follow(parse_kind(who), parse_count(number))
+    ["survey" | "s"] => :survey(:dry, :all_open)
+    ["survey" | "s", "wet"] => :survey(:soaked, :all_open)
+    ["survey" | "s", which] => :survey(:dry, parse_selection(which))
+    ["survey" | "s", "wet", which] | ["survey" | "s", which, "wet"] =>
+      :survey(:soaked, parse_selection(which))
     ["errands" | "e"] => :errands
     ["judges" | "j"] => :judges
     ["help" | "?"] => :help
@@ -57,6 +68,16 @@ fn parse_count(word: Str) -> Count {
 fn parse_kind(word: Str) -> Kind {
   Kind.all.first_where(kind => word == kind.name or word == kind.plural)
     else fail Unclear { message: "The visitors are commuters, joggers and children." }
+}
+
+fn parse_selection(word: Str) -> Selection {
+  if not word.bytes.any(byte => byte.is_digit()) { return :of_kind(parse_kind(word)) }
+  digits = word[word.skip(0, "0")..]
+  if digits.is_empty() or not digits.bytes.all(byte => byte.is_digit()) {
+    fail Unclear { message: "That needs an errand's number, from 1 up, as in: survey 3" }
+  }
+
+  :numbered(digits)
 }
 
 // Each word is a square such as "f7", or lines joined end to end, such as "f7-k7-m9".

@@ -21,6 +21,14 @@ test parse {
   "j"                => :judges
   "q"                => :quit
   "help"             => :help
+  "survey"           => :survey(:dry, :all_open)
+  "s wet"            => :survey(:soaked, :all_open)
+  "survey joggers"   => :survey(:dry, :of_kind(:jogger))
+  "S WET Child"      => :survey(:soaked, :of_kind(:child))
+  "s children wet"   => :survey(:soaked, :of_kind(:child))
+  "survey 010"       => :survey(:dry, :numbered("10"))
+  "survey wet 3"     => :survey(:soaked, :numbered("3"))
+  "survey 3 wet"     => :survey(:soaked, :numbered("3"))
 }
 
 test "a line that's not an order is refused" {
@@ -36,6 +44,13 @@ test "a line that's not an order is refused" {
       "paths dogs",
       "follow",
       "follow child 0",
+      "survey 0",
+      "survey -1",
+      "survey f7",
+      "survey dogs",
+      "survey wet wet",
+      "survey children 8",
+      "survey wet 1 2",
     )
   ) fails Unclear { .. }
 }

@@ -3,7 +3,7 @@ import random { Rng }
 import ./calendar { Month, Weather }
 import ./errands
 import ./grid { Square }
-import ./layout
+import ./layout { Layout }
 import ./park { Day, Park }
 import ./plan { Features }
 import ./town { Numbered, Town }
@@ -97,6 +97,11 @@ pub fn Game.open_errands(self) -> List<Numbered> {
 // The open errands, and then next July's, if that's before the competition.
 pub fn Game.announced_errands(self) -> List<Numbered> {
   @town.numbered_errands_in(min(year_of(@turn) + 1, years))
+}
+
+// The layout before this month's orders. The wear was the same then as it is now.
+pub fn Game.layout_as_month_began(self) -> Layout {
+  @park.diary.last()?.layout else Layout.original()
 }
 
 pub fn Game.in_shed(self, item: Item) -> Int {

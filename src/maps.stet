@@ -3,6 +3,7 @@ import ./footfall { Footfall }
 import ./grid { Square }
 import ./park { Day, Visit }
 import ./plan { Feature, Features }
+import ./surveys { Survey }
 import ./turf { Surface }
 import ./visitors { Ground }
 
@@ -132,4 +133,42 @@ fn route_symbol(day: Day, visit: Visit, square: Square) -> Text {
   feature = day.layout.features[square]
   plain = symbol_of(feature, day.ground.surfaces[square])
   if visit.crosses(square) and feature is not :place(_) { "@{plain[1..]}" } else { plain }
+}
+
+// There are only as many lines for a key as the park has rows.
+const survey_key = [
+  "@  walked either way",
+  "+  only since orders",
+  "-  only before them",
+  ".  grass",
+  ",, flattened",
+  ":: thin",
+  "== bare",
+  "%% mud",
+  "[] paving",
+  "## hedge",
+  "TT bench",
+  "** flowers",
+  "xx trampled bed",
+  "&& tree  ~~ pond",
+]
+
+// Draws the park as it is now, and how its walks differ from those of an earlier survey.
+pub fn survey_map(now: Survey, earlier: Survey) -> Text {
+  framed(survey_key, square => survey_symbol(now, earlier, square))
+}
+
+fn survey_symbol(now: Survey, earlier: Survey, square: Square) -> Text {
+  feature = now.layout.features[square]
+  plain = symbol_of(feature, now.ground.surfaces[square])
+  if feature is :place(_) { return plain }
+  mark = survey_mark(now.crosses(square), earlier.crosses(square)) else return plain
+  "{mark}{plain[1..]}"
+}
+
+table survey_mark(is_walked: Bool, was_walked: Bool) -> Char? {
+  true  | true  => '@'
+  true  | false => '+'
+  false | true  => '-'
+  false | false => none
 }

@@ -36,6 +36,9 @@ pub const help = """
   paths [WHO] [all]   where people walked last month, or in all your time
   follow WHO [N]      the route of last month's first such visitor, or the Nth
                       WHO is commuters, joggers or children
+  survey [wet] [WHO or N]
+                      where people would walk on dry or soaked ground, and what
+                      this month's orders change. N is a number from errands
   errands             who is going where, and what the town has planned
   judges              the marks that you would get, and what they are for
   quit                hand in your keys

@@ -1,6 +1,7 @@
 // Answers each line that the player types. This uses no ports, so a game depends only on its
 // seed and its orders.
 import ./commands { Command, Count, Unclear }
+import ./findings
 import ./game { Game }
 import ./grid { Square }
 import ./layout { CutOff }
@@ -57,6 +58,7 @@ fn Session.obey(edit self, command: Command) -> Text {
     :wet_map => reports.park_map(@game, :soaked)
     :paths(kind, period) => reports.paths(@game, kind, period)
     :follow(kind, number) => reports.follow(@game, kind, number)
+    :survey(wetness, selection) => findings.report(@game, wetness, selection)
     :errands => reports.errand_list(@game)
     :judges => "{verdicts.verdict(@game)}\n\n{verdicts.criteria}"
     :help => reports.help
@@ -68,7 +70,7 @@ fn Session.obey(edit self, command: Command) -> Text {
 }
 
 fn Session.rearrange(edit self, squares: [Square], item: Item?) -> Text {
-  if @game.is_over() { return "The competition is over." }
+  if @game.is_over() { return verdicts.too_late }
   before = @game.park.layout.features
   @game.rearrange(squares, item) catch e {
     return match e {
@@ -84,7 +86,7 @@ fn Session.pass_months(edit self, count: Count) -> Text {
   claim @game.turn == min(old @game.turn + count, game.months)
   claim if (old @game).is_over() { identical(@game, old @game) }
 
-  if @game.is_over() { return "The competition is over." }
+  if @game.is_over() { return verdicts.too_late }
   var accounts = List<Text>()
   while accounts.size < count and not @game.is_over() {
     @game.pass_month()

@@ -13,6 +13,7 @@ pub fn complaints(days: [Day]) -> Text {
 }
 
 pub const nobody_yet = "Nobody has come yet. Type next to open the gates."
+pub const too_late = "The competition is over."
 
 // The result once the five years are up, and until then how the park would do today.
 pub fn verdict(state: Game) -> Text {

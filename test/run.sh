@@ -44,3 +44,12 @@ errands 'The five years are up' | diff during -
 [ "$(cut -d . -f 1 during)" = "$(seq 17)" ]
 for _ in 1 2 3 4 5; do printf 'errands\nnext 12\n'; done | "$PROGRAM" --seed 1 > yearly
 [ "$(grep -F ' > ' yearly | sort -u)" = "$(sort during)" ]
+
+# The last year has no next July to survey, and after it there are no surveys at all.
+printf 'next 59\nsurvey 17\nsurvey 18\nnext\nsurvey\ns wet 1\nsurvey 18\n' | "$PROGRAM" --seed 1 > late
+[ "$(grep -E "^Where people would|^There's no|^The competition is" late)" = "\
+Where people would walk on dry ground:
+There's no errand 18. Type errands for the list.
+The competition is over.
+The competition is over.
+The competition is over." ]

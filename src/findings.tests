@@ -1,0 +1,82 @@
+import ./helpers { at, symbols_in }
+import ./session { Session }
+import ./grid
+
+fn after(orders: [Str]) -> Session {
+  var play = Session(1)
+  for order in orders { _ = play.answer(order) }
+  play
+}
+
+// The squares that a map marks with @, with + and with -.
+fn marks_in(shown: Str) -> List<List<Int>> {
+  symbols = symbols_in(shown)
+  everywhere = List.filled_by(symbols.size, square => square)
+  ["@", "+", "-"].map(mark => everywhere.filter(square => symbols[square].starts_with(mark)))
+}
+
+// The same, from squares and lines that are named as in an order.
+fn marks(both: Str = "", only_now: Str = "", only_then: Str = "") -> List<List<Int>> {
+  [both, only_now, only_then].map(names => {
+    var named = List<Int>()
+    for word in names.words() {
+      (from, to) = word.cut('-')
+      line = grid.line_between(at(from), at(to else from)) else panic("not a line")
+      for square in line { named.push(square) }
+    }
+
+    named.sorted()
+  })
+}
+
+fn shows_no_change(shown: Str) -> Bool { marks_in(shown)[1..].all(marked => marked.is_empty()) }
+
+test "a survey marks the squares that an errand's walkers cross" {
+  var play = after([])
+  shown = play.answer("survey 8")
+  expect shown.starts_with("Where people would walk on dry ground:\n")
+  expect marks_in(shown) == marks(both: "f2 g3 h4 i5 j6 k7 l7 n7-q7 r8 s9 s11 r12 n13-q13")
+}
+
+test "any errand on the list can be surveyed, even next July's, and no other" {
+  var play = after([])
+  expect marks_in(play.answer("survey 12")) == marks(both: "d2 c3 d3 b4 d4 b5 d5 b6 d6 b7 c7")
+  for number in ["13", "99999999999999999999"] {
+    expect play.answer("survey {number}")
+      == "There's no errand {number}. Type errands for the list."
+  }
+
+  _ = play.answer("next 12")
+  expect not marks_in(play.answer("survey 13"))[0].is_empty()
+}
+
+test "paving that only matters in the wet only shows in a wet survey, until it's lifted" {
+  var play = after(["next 3", "pave q6-u2"])
+  shown = play.answer("survey wet 1")
+  expect shown.starts_with("Where people would walk on soaked ground:\n")
+  expect marks_in(shown)
+    == marks(both: "b7-l7 n7-p7", only_now: "q6 r5 s4 t3 u2", only_then: "q7 r6 s5 t4 u3 v2")
+  expect shows_no_change(play.answer("survey 1"))
+  _ = play.answer("lift q6-u2")
+  expect shows_no_change(play.answer("s 1 wet"))
+}
+
+test "a hedge's effect shows as a change until the month is over" {
+  var play = after(["hedge j13-o13"])
+  shown = play.answer("survey 4")
+  expect marks_in(shown)
+    == marks(both: "b7-h7", only_now: "h8 i8-i14 j14-l14", only_then: "i7-l7 m8-m13")
+  expect symbols_in(shown)[at("m13")] == "-#"
+  _ = play.answer("next")
+  expect shows_no_change(play.answer("survey 4"))
+}
+
+test "a game with surveys goes on just as one without" {
+  var curious = after([]), plain = after([])
+  for order in ["next 12", "judges", "hedge q6", "next", "paths all", "follow child 9", "map wet"] {
+    for survey in ["survey", "survey wet", "survey 11"] { _ = curious.answer(survey) }
+    reply = curious.answer(order)
+    expect reply == plain.answer(order) and curious.prompt() == plain.prompt()
+    if order == "judges" { expect reply.contains("\n  Total    13/100\n") }
+  }
+}
