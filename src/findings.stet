@@ -2,10 +2,13 @@
 import ./calendar { Wetness }
 import ./commands { Selection }
 import ./game { Game }
+import ./grid { names_of }
+import ./judging { Complaint }
 import ./maps
-import ./surveys { Survey }
+import ./surveys { Survey, Trial }
 import ./town { Numbered }
 import ./verdicts
+import ./visitors { Ground }
 
 pub fn report(state: Game, wetness: Wetness, selection: Selection) -> Text {
   if state.is_over() { return verdicts.too_late }
@@ -16,7 +19,8 @@ pub fn report(state: Game, wetness: Wetness, selection: Selection) -> Text {
 
   now = Survey.of(state.park.layout, state.park.turf, wetness, chosen)
   earlier = Survey.of(state.layout_as_month_began(), state.park.turf, wetness, chosen)
-  "Where people would walk on {wetness.name} ground:\n{maps.survey_map(now, earlier)}"
+  title = "Where people would walk on {wetness.name} ground:"
+  [title, maps.survey_map(now, earlier), complaints(now)].join("\n")
 }
 
 fn selected_errands(state: Game, selection: Selection) -> List<Numbered> {
@@ -25,4 +29,26 @@ fn selected_errands(state: Game, selection: Selection) -> List<Numbered> {
     :of_kind(kind) => state.open_errands().filter(row => row.errand.kind == kind)
     :numbered(digits) => state.announced_errands().filter(row => "{row.number}" == digits)
   }
+}
+
+fn complaints(survey: Survey) -> Text {
+  if survey.trials.all(trial => trial.walks.is_empty()) { return "No walks to survey." }
+  lines = survey.trials.filter_map(trial => errand_line(survey.ground, trial))
+  if lines.is_empty() { "No muddy shoes or long ways round." } else { lines.join("\n") }
+}
+
+fn errand_line(ground: Ground, trial: Trial) -> Text? {
+  var parts = List<Text>()
+  if tally(ground, trial, :mud) is some(muddy_shoes) {
+    mud = grid.squares_where(square => ground.surfaces[square] == :mud and trial.crosses(square))
+    parts.push("{muddy_shoes} ({names_of(mud)})")
+  }
+
+  if tally(ground, trial, :detour) is some(detours) { parts.push(detours) }
+  if parts.is_empty() { none } else { "Errand {trial.number}: {parts.join(", ")}." }
+}
+
+fn tally(ground: Ground, trial: Trial, complaint: Complaint) -> Text? {
+  count = trial.walks.count(walk => judging.complains(ground, walk, complaint))
+  if count == 0 { none } else { "{complaint.title} {count} of {trial.walks.size}" }
 }

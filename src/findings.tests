@@ -36,6 +36,7 @@ test "a survey marks the squares that an errand's walkers cross" {
   shown = play.answer("survey 8")
   expect shown.starts_with("Where people would walk on dry ground:\n")
   expect marks_in(shown) == marks(both: "f2 g3 h4 i5 j6 k7 l7 n7-q7 r8 s9 s11 r12 n13-q13")
+  expect under_map(shown) == "No muddy shoes or long ways round."
 }
 
 test "any errand on the list can be surveyed, even next July's, and no other" {
@@ -79,4 +80,38 @@ test "a game with surveys goes on just as one without" {
     expect reply == plain.answer(order) and curious.prompt() == plain.prompt()
     if order == "judges" { expect reply.contains("\n  Total    13/100\n") }
   }
+}
+
+// The title and the map take 19 lines.
+fn under_map(shown: Str) -> Text { shown.lines()[19..].join("\n") }
+
+test "each errand with a complaint gets a line, which names the mud that it crosses" {
+  var play = after(["next 6"])
+  expect under_map(play.answer("survey wet")) == """
+    Errand 1: muddy shoes 4 of 4 (v2 w2 x2 v3 x3 v4 v5 v6), the long way round 3 of 4.
+    Errand 2: muddy shoes 4 of 4 (v2 w2 x2 v3 x3 v4 v5 v6), the long way round 4 of 4.
+    Errand 7: muddy shoes 4 of 4 (p5 r5 p6 r6 k10 k11 k13).
+    """
+  expect under_map(play.answer("survey wet children")) == "No muddy shoes or long ways round."
+}
+
+test "a lunch has walks to survey only if there's a bench and the ground is dry" {
+  var play = after([])
+  unseated = play.answer("survey 5")
+  expect marks_in(unseated) == marks() and under_map(unseated) == "No walks to survey."
+
+  _ = play.answer("bench n12")
+  expect marks_in(play.answer("survey 5")) == marks(only_now: "m12 n12 m13")
+  expect under_map(play.answer("survey 6")) == "Errand 6: the long way round 1 of 4."
+  expect under_map(play.answer("survey wet 5")) == "No walks to survey."
+}
+
+test "the walk to a bench that's been lifted or hedged off shows on the map, but not under it" {
+  var play = after(["bench n12", "next"])
+  walked = "m12 n12 m13 n13"  // The children's trail through n13 now draws some of them in.
+  expect marks_in(play.answer("survey 5")) == marks(both: walked)
+  _ = play.answer(each("lift n12", "hedge n11 m12 o12 n13"))
+  shown = play.answer("survey 5")
+  expect marks_in(shown) == marks(only_then: walked)
+  expect under_map(shown) == "No walks to survey."
 }

@@ -14,6 +14,16 @@ pub fn square_at(column: Int, row: Int) -> Square? {
   if 0 <= column < width and 0 <= row < height { row * width + column } else { none }
 }
 
+// The squares that pass a test, in reading order.
+pub fn squares_where(passes: fn(Square) -> Bool) -> List<Square> {
+  var found = List<Square>()
+  for square in 0..area {
+    if passes(square) { found.push(square) }
+  }
+
+  found
+}
+
 pub fn are_neighbors(a: Square, b: Square) -> Bool {
   a != b and -1 <= column_of(a) - column_of(b) <= 1 and -1 <= row_of(a) - row_of(b) <= 1
 }
@@ -21,6 +31,7 @@ pub fn are_neighbors(a: Square, b: Square) -> Bool {
 pub fn column_letter(column: Int) -> Char { Char(u8('a') + u8(column)) }
 
 pub fn name_of(square: Square) -> Text { "{column_letter(column_of(square))}{row_of(square) + 1}" }
+pub fn names_of(squares: [Square]) -> Text { squares.map(name_of).join(" ") }
 
 // Reads a name such as "f7".
 pub fn parse_square(name: Str) -> Square? {

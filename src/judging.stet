@@ -3,7 +3,7 @@ import ./grid { Square }
 import ./park { Day, Park, Visit }
 import ./routes
 import ./turf { Surface }
-import ./visitors { Leg }
+import ./visitors { Ground, Leg }
 
 pub table Complaint | title: Str {
   mud               | "muddy shoes"
@@ -12,9 +12,9 @@ pub table Complaint | title: Str {
 }
 
 // Children don't mind mud, and joggers don't mind distance.
-pub fn complains(day: Day, visit: Visit, complaint: Complaint) -> Bool {
+pub fn complains(ground: Ground, visit: Visit, complaint: Complaint) -> Bool {
   kind = visit.outing.visitor.kind
-  surfaces = day.ground.surfaces
+  surfaces = ground.surfaces
   match complaint {
     :mud => kind != :child and visit.legs.any(leg => leg.any(square => surfaces[square] == :mud))
     :detour => kind != :jogger and is_detour(visit.legs)
@@ -42,7 +42,7 @@ fn direct_length(from: Square, to: Square) -> Int {
 }
 
 fn is_content(day: Day, visit: Visit) -> Bool {
-  not Complaint.all.any(complaint => complains(day, visit, complaint))
+  not Complaint.all.any(complaint => complains(day.ground, visit, complaint))
 }
 
 pub const admirers_needed = 3

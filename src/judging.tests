@@ -18,7 +18,7 @@ fn after_a_day(feature: Feature, names: Str, outings: [Outing]) -> Park {
 }
 
 fn complaints(day: Day) -> List<Complaint> {
-  Complaint.all.filter(complaint => complains(day, day.visits[0], complaint))
+  Complaint.all.filter(complaint => complains(day.ground, day.visits[0], complaint))
 }
 
 test "a hedge that sends people the long way round is complained of, but not by joggers" {

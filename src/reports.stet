@@ -4,7 +4,7 @@ import ./commands { Count, Period }
 import ./errands { Errand, Stop }
 import ./footfall
 import ./game { Game, Turn }
-import ./grid { Square }
+import ./grid { Square, names_of }
 import ./layout { CutOff }
 import ./maps
 import ./park { Day, Park, Visit }
@@ -214,8 +214,6 @@ fn trampled_as_planted(before: Features, after: Park, squares: [Square]) -> List
     .filter(square => before[square] != :bed and after.layout.features[square] == :bed)
     .filter(square => surfaces[square] != :flowers)
 }
-
-fn names_of(squares: [Square]) -> Text { squares.map(grid.name_of).join(" ") }
 
 pub fn shortage(short: Shortage) -> Text {
   "Refused: you're {short.missing.with_noun(short.item.one, short.item.many)} short."

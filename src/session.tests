@@ -244,7 +244,7 @@ test "a month's summary counts that month's rain, visitors and complaints" {
   came = Kind.all.map(kind => visits.count(visit => visit.outing.visitor.kind == kind))
   heard = Complaint.all.map(
     complaint => days.sum(
-      day => day.visits.count(visit => judging.complains(day, visit, complaint))
+      day => day.visits.count(visit => judging.complains(day.ground, visit, complaint))
     )
   )
   rainy = days.count(day => day.weather.is_raining)

@@ -11,6 +11,8 @@ import ./visitors { Ground, Manners, Visitor }
 // An errand, and the walks of everyone who was sent on it.
 pub data Trial { number: Int, errand: Errand, walks: List<Visit> }
 
+pub fn Trial.crosses(self, square: Square) -> Bool { @walks.any(walk => walk.crosses(square)) }
+
 pub data Survey { layout: Layout, ground: Ground, trials: List<Trial> }
 
 pub fn Survey.of(layout: Layout, turf: Turf, wetness: Wetness, chosen: [Numbered]) -> Survey {
@@ -43,6 +45,4 @@ fn one_of_each(errand: Errand, seat: Square?) -> List<Outing> {
   })
 }
 
-pub fn Survey.crosses(self, square: Square) -> Bool {
-  @trials.any(trial => trial.walks.any(walk => walk.crosses(square)))
-}
+pub fn Survey.crosses(self, square: Square) -> Bool { @trials.any(trial => trial.crosses(square)) }

@@ -5,7 +5,8 @@ import ./park { Day }
 
 pub fn complaints(days: [Day]) -> Text {
   heard = Complaint.all.filter_map(complaint => {
-    count = days.sum(day => day.visits.count(visit => judging.complains(day, visit, complaint)))
+    count =
+      days.sum(day => day.visits.count(visit => judging.complains(day.ground, visit, complaint)))
     if count > 0 { some("{complaint.title} {count}") } else { none }
   })
 
