@@ -20,7 +20,9 @@ pub fn report(state: Game, wetness: Wetness, selection: Selection) -> Text {
   now = Survey.of(state.park.layout, state.park.turf, wetness, chosen)
   earlier = Survey.of(state.layout_as_month_began(), state.park.turf, wetness, chosen)
   title = "Where people would walk on {wetness.name} ground:"
-  [title, maps.survey_map(now, earlier), complaints(now)].join("\n")
+  var parts: List<Text> = [title, maps.survey_map(now, earlier), complaints(now)]
+  if wetness == :dry and selection == :all_open { parts.push(benches_and_beds(now)) }
+  parts.join("\n")
 }
 
 fn selected_errands(state: Game, selection: Selection) -> List<Numbered> {
@@ -51,4 +53,20 @@ fn errand_line(ground: Ground, trial: Trial) -> Text? {
 fn tally(ground: Ground, trial: Trial, complaint: Complaint) -> Text? {
   count = trial.walks.count(walk => judging.complains(ground, walk, complaint))
   if count == 0 { none } else { "{complaint.title} {count} of {trial.walks.size}" }
+}
+
+fn benches_and_beds(survey: Survey) -> Text {
+  benches = survey.layout.reachable(:bench).size
+  var text = "Benches in reach: {benches}, for up to {survey.most_lunches()} lunches a day."
+  trodden = survey.trodden_beds()
+  if not trodden.is_empty() {
+    text.add("\nBeds that would be trodden: {names_of(trodden)}.")
+  }
+
+  unadmired = survey.unadmired_beds()
+  if not unadmired.is_empty() {
+    text.add("\nBeds that too few would pass: {names_of(unadmired)}.")
+  }
+
+  text
 }

@@ -115,3 +115,23 @@ test "the walk to a bench that's been lifted or hedged off shows on the map, but
   expect marks_in(shown) == marks(only_then: walked)
   expect under_map(shown) == "No walks to survey."
 }
+
+test "a plain survey goes on to the benches and beds, and no other does" {
+  var play = after(["bed z12 f2 e2 f1"])
+  expect under_map(play.answer("survey")) == """
+    No muddy shoes or long ways round.
+    Benches in reach: 0, for up to 4 lunches a day.
+    Beds that would be trodden: e2 f2.
+    Beds that too few would pass: z12.
+    """
+  for word in ["wet", "children", "8"] {
+    expect under_map(play.answer("survey {word}")) == "No muddy shoes or long ways round."
+  }
+}
+
+test "a bench that's hedged off isn't counted, and a trampled bed isn't named" {
+  var play = after(["next", "bed t3 s4", "bench b2"])
+  expect play.answer("survey").ends_with("\nBenches in reach: 1, for up to 4 lunches a day.")
+  _ = play.answer("hedge c2 b3")
+  expect play.answer("survey").ends_with("\nBenches in reach: 0, for up to 4 lunches a day.")
+}

@@ -52,9 +52,7 @@ fn admired_beds(day: Day) -> Int {
   var admired = 0
   for bed, surface in day.ground.surfaces {
     if surface != :flowers { continue }
-    admirers = day.visits.count(
-      visit => visit.legs.any(leg => leg.any(square => grid.are_neighbors(square, bed)))
-    )
+    admirers = day.visits.count(visit => visit.passes(bed))
     if admirers >= admirers_needed { admired += 1 }
   }
 

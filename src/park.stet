@@ -10,6 +10,10 @@ pub data Visit { outing: Outing, legs: List<Leg> }
 
 pub fn Visit.crosses(self, square: Square) -> Bool { @legs.any(leg => leg.has(square)) }
 
+pub fn Visit.passes(self, square: Square) -> Bool {
+  @legs.any(leg => leg.any(step => grid.are_neighbors(step, square)))
+}
+
 // `layout` and `ground` are the park as it was that morning.
 pub data Day { weather: Weather, layout: Layout, ground: Ground, visits: List<Visit> }
 

@@ -7,6 +7,7 @@ import ./park { Visit }
 import ./town { Numbered }
 import ./turf { Turf }
 import ./visitors { Ground, Manners, Visitor }
+import ./judging
 
 // An errand, and the walks of everyone who was sent on it.
 pub data Trial { number: Int, errand: Errand, walks: List<Visit> }
@@ -46,3 +47,28 @@ fn one_of_each(errand: Errand, seat: Square?) -> List<Outing> {
 }
 
 pub fn Survey.crosses(self, square: Square) -> Bool { @trials.any(trial => trial.crosses(square)) }
+
+// The most people who come for lunch on any one day.
+pub fn Survey.most_lunches(self) -> Int {
+  lunches = @trials.map(trial => trial.errand).filter(errand => errand.is_lunch())
+  max(lunches.sum(lunch => Int(lunch.weekday)), lunches.sum(lunch => Int(lunch.weekend)))
+}
+
+pub fn Survey.trodden_beds(self) -> List<Square> {
+  grid.squares_where(bed => @ground.surfaces[bed] == :flowers and @crosses(bed))
+}
+
+pub fn Survey.unadmired_beds(self) -> List<Square> {
+  grid.squares_where(
+    bed => @ground.surfaces[bed] == :flowers and @passers_by(bed) < judging.admirers_needed
+  )
+}
+
+// An errand's weekday people all count, once, if any of its walks goes right beside the bed.
+fn Survey.passers_by(self, bed: Square) -> Int {
+  @trials.sum(trial => if trial.walks.any(walk => walk.passes(bed)) {
+    Int(trial.errand.weekday)
+  } else {
+    0
+  })
+}

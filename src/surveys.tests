@@ -55,3 +55,29 @@ test "the next day's real visitors walk just where the survey said" (seed: u32) 
     }
   }
 }
+
+fn dry_survey(layout: Layout, listed: [Errand]) -> Survey {
+  numbered = List.filled_by(listed.size, i => Numbered { number: i + 1, errand: listed[i] })
+  Survey.of(layout, Turf(), :dry, numbered)
+}
+
+test "lunches are added up for a weekday or a weekend day, whichever is more" {
+  (weekend, most) = each((1, 5), (6, 7))
+  listed = [errands.lunch(:market, 4, 1), errands.lunch(:canal, 1, weekend), errands.everyday[0]]
+  expect dry_survey(Layout.original(), listed).most_lunches() == most
+}
+
+test "a bed needs three weekday people, and an errand that passes it twice counts once" {
+  layout = Layout.of(park_with(:bed, "f5 f6"))
+  there_and_back =
+    errands.errand(:commuter, [:terrace, :fountain, :terrace], weekday: 2, weekend: 9)
+  one_more = errands.errand(:commuter, [:terrace, :canal], weekday: 1, weekend: 0)
+  expect dry_survey(layout, [there_and_back]).unadmired_beds() == squares("f5 f6")
+  expect dry_survey(layout, [there_and_back, one_more]).unadmired_beds() == squares("f5")
+}
+
+test "a bed that's only crossed at weekends is both trodden and passed by too few" {
+  weekend_trip = errands.errand(:child, [:terrace, :fountain], weekday: 0, weekend: 4)
+  survey = dry_survey(Layout.of(park_with(:bed, "f6 f7 f8")), [weekend_trip])
+  expect survey.trodden_beds() == [at("f7")] and survey.unadmired_beds() == squares("f6 f7 f8")
+}
