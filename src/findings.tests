@@ -1,6 +1,14 @@
+import random
 import ./helpers { at, symbols_in }
+import ./park { Day, Park }
+import ./reports
 import ./session { Session }
-import ./grid
+import ./visitors { Kind, Manners, Visitor }
+import ./works { Item }
+import ./calendar { Weather }
+import ./errands { Errand, Outing }
+import ./grid { Square }
+import ./plan
 
 fn after(orders: [Str]) -> Session {
   var play = Session(1)
@@ -134,4 +142,119 @@ test "a bench that's hedged off isn't counted, and a trampled bed isn't named" {
   expect play.answer("survey").ends_with("\nBenches in reach: 1, for up to 4 lunches a day.")
   _ = play.answer("hedge c2 b3")
   expect play.answer("survey").ends_with("\nBenches in reach: 0, for up to 4 lunches a day.")
+}
+
+// The rest is a plain model of a survey. It really sends each errand's walkers, for a day in a copy
+// of the park.
+data Rehearsal { number: Int, errand: Errand, day: Day, walked: Set<Square> }
+
+fn rehearse(state: Game, wetness: Wetness, numbers: [Int]) -> List<Rehearsal> {
+  numbers.map(number => {
+    errand = state.town.errands_in(5)[number - 1]
+    benches = state.park.layout.reachable(:bench).filter(_ => wetness == :dry)
+    var outings = List<Outing>(), grounds = copy state.park
+    for i in 0..if errand.stops.has(:seat) { benches.size } else { 1 } {
+      stops = errand.stops.map(stop => if stop is :at(place) { place.square() } else { benches[i] })
+      for manners in Manners.all {
+        outings.push(Outing { visitor: Visitor { kind: errand.kind, manners }, stops, seat: none })
+      }
+    }
+
+    grounds.pass_day(:may, Weather { is_raining: false, wetness }, outings)
+    day = grounds.diary[state.park.diary.size]
+    walked = Set.of(day.visits.flat_map(visit => visit.legs).flat_map(leg => leg))
+    Rehearsal { number, errand, day, walked }
+  })
+}
+
+fn model_map(map: Str, now: [Rehearsal], earlier: [Rehearsal]) -> List<Text> {
+  var symbols = symbols_in(map)
+  for square, drawn in plan.original {
+    is_walked = now.any(run => run.walked.has(square))
+    was_walked = earlier.any(run => run.walked.has(square))
+    if drawn is :place(_) or not (is_walked or was_walked) { continue }
+    mark = if not was_walked { "+" } else if is_walked { "@" } else { "-" }
+    symbols[square] = mark + symbols[square][1..]
+  }
+
+  symbols
+}
+
+fn model_complaints(runs: [Rehearsal]) -> List<Text> {
+  var lines = List<Text>()
+  for run in runs {
+    (ground, visits) = (run.day.ground, run.day.visits)
+    mud = run.walked.keys().filter(square => ground.surfaces[square] == :mud).sorted()
+    muddy =
+      visits.count(visit => run.errand.kind != :child and mud.any(square => visit.crosses(square)))
+    long = visits.count(visit => judging.complains(ground, visit, :detour))
+    var told = ""
+    if muddy > 0 {
+      told += ", muddy shoes {muddy} of {visits.size} ({names_of(mud)})"
+    }
+
+    if long > 0 { told += ", the long way round {long} of {visits.size}" }
+    if told != "" { lines.push("Errand {run.number}: {told[2..]}.") }
+  }
+
+  if runs.sum(run => run.day.visits.size) == 0 { lines.push("No walks to survey.") }
+  if lines.is_empty() { lines.push("No muddy shoes or long ways round.") }
+  lines
+}
+
+fn model_beds(map: Str, runs: [Rehearsal]) -> List<Text> {
+  var trodden = "", unadmired = "", lines = List<Text>()
+  for bed, symbol in symbols_in(map) {
+    if symbol != "**" { continue }
+    passing = runs.filter(run => run.walked.any(square => grid.are_neighbors(square, bed)))
+    if runs.any(run => run.walked.has(bed)) { trodden += " {grid.name_of(bed)}" }
+    if passing.sum(run => run.errand.weekday) < 3 { unadmired += " {grid.name_of(bed)}" }
+  }
+
+  if trodden != "" { lines.push("Beds that would be trodden:{trodden}.") }
+  if unadmired != "" { lines.push("Beds that too few would pass:{unadmired}.") }
+  lines
+}
+
+test "surveys match the model through two and a half years of random orders" {
+  set_time_limit(240s)
+  var state = Game(1), rng = random.new(1)
+  for turn in 0..30 {
+    month_began = copy state
+    placed =
+      grid.squares_where(square => state.park.layout.features[square] != plan.original[square])
+    state.rearrange(rng.sample(placed, placed.size / 3), none)
+    for i in 0..16 {
+      state.rearrange([rng.below(grid.area)], Item.all[i % 4]) catch _ {}
+    }
+
+    // With this seed, the town adds two errands a year, and a lunch in the third.
+    open = List.filled_by(10 + 2 * (turn / 12), i => i + 1)
+    lunches = if turn < 24 { 4 } else { 6 }
+    wetness: Wetness = if turn % 2 == 0 { :dry } else { :soaked }
+    kind = Kind.all[rng.below(3)]
+    number = 1 + rng.below(open.size + 2)
+    choices: List<(Selection, List<Int>)> = [
+      (:all_open, open),
+      (:of_kind(kind), open.filter(n => state.town.errands_in(5)[n - 1].kind == kind)),
+      (:numbered("{number}"), [number]),
+    ]
+    for (selection, numbers) in choices {
+      shown = report(state, wetness, selection)
+      map = reports.park_map(state, wetness)
+      now = rehearse(state, wetness, numbers)
+      expect symbols_in(shown) == model_map(map, now, rehearse(month_began, wetness, numbers))
+
+      var lines = model_complaints(now)
+      if (wetness, selection) == (:dry, :all_open) {
+        benches = state.park.layout.reachable(:bench).size
+        lines.push("Benches in reach: {benches}, for up to {lunches} lunches a day.")
+        lines += model_beds(map, now)
+      }
+
+      expect under_map(shown) == lines.join("\n")
+    }
+
+    state.pass_month()
+  }
 }
