@@ -159,6 +159,15 @@ pub fn survey_map(now: Survey, earlier: Survey) -> Text {
 }
 
 fn survey_symbol(now: Survey, earlier: Survey, square: Square) -> Text {
+  // The mark says which of the two surveys had feet on the square. Places keep their names.
+  spec can_mark = now.layout.features[square] is not :place(_)
+  spec is_walked = now.has_feet_on(square)
+  spec was_walked = earlier.has_feet_on(square)
+  claim result.size == 2
+  claim (result[0] == '@') == (can_mark and is_walked and was_walked)
+  claim (result[0] == '+') == (can_mark and is_walked and not was_walked)
+  claim (result[0] == '-') == (can_mark and was_walked and not is_walked)
+
   feature = now.layout.features[square]
   plain = symbol_of(feature, now.ground.surfaces[square])
   if feature is :place(_) { return plain }

@@ -14,6 +14,12 @@ pub fn Visit.passes(self, square: Square) -> Bool {
   @legs.any(leg => leg.any(step => grid.are_neighbors(step, square)))
 }
 
+// Of all the easiest routes, these are the very ones that such a visitor picks on this ground.
+pub spec fn Visit.goes_its_own_way(self, ground: Ground) -> Bool {
+  visitors.can_walk(ground.open, @outing.stops)
+    and @legs == @outing.visitor.walk(ground, @outing.stops)
+}
+
 // `layout` and `ground` are the park as it was that morning.
 pub data Day { weather: Weather, layout: Layout, ground: Ground, visits: List<Visit> }
 
@@ -53,6 +59,10 @@ pub type Park { pub layout: Layout, pub readonly turf: Turf, pub readonly diary:
   }
   // Each visitor took the easiest route by their own preferences, given the ground that day.
   claim every day in @diary { day.has_only_easiest_routes() }
+  // Nothing but the visitor, their stops and the ground ever decided between equally easy routes.
+  claim every day in @diary {
+    every visit in day.visits { visit.goes_its_own_way(day.ground) }
+  }
   // Nobody ever stepped into a hedge, a tree or the pond.
   claim every day in @diary { day.has_no_step_into_an_obstacle() }
 
@@ -81,6 +91,8 @@ pub fn ground_of(laid_out: Layout, worn: Turf, wetness: Wetness) -> Ground {
 pub fn visits_of(outings: [Outing], laid_out: Layout, ground: Ground) -> List<Visit> {
   proved require every outing in outings { outing.can_be_run(laid_out) }
   proved require ground.open == layout.open_squares(laid_out.features)
+  claim result.map(visit => visit.outing) == outings
+  claim every visit in result { visit.goes_its_own_way(ground) }
 
   prove every outing in outings { visitors.can_walk(ground.open, outing.stops) } by {
     outing.has_a_way(laid_out)

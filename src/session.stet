@@ -31,6 +31,7 @@ fn Session.obey(edit self, command: Command) -> Text {
     identical(@game, old @game)
   }
 
+  claim if command is :survey(_, _) { identical(self, old self) }
   claim @game.turn
     == if command is :next(count) {
       min(old @game.turn + count, game.months)

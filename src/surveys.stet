@@ -3,7 +3,7 @@ import ./calendar { Wetness }
 import ./errands { Errand, Outing }
 import ./grid { Square }
 import ./layout { Layout }
-import ./park { Visit }
+import ./park { Park, Visit }
 import ./town { Numbered }
 import ./turf { Turf }
 import ./visitors { Ground, Manners, Visitor }
@@ -14,9 +14,40 @@ pub data Trial { number: Int, errand: Errand, walks: List<Visit> }
 
 pub fn Trial.crosses(self, square: Square) -> Bool { @walks.any(walk => walk.crosses(square)) }
 
-pub data Survey { layout: Layout, ground: Ground, trials: List<Trial> }
+pub type Survey {
+  pub readonly layout: Layout,
+  pub readonly ground: Ground,
+  pub readonly trials: List<Trial>,
+}
+  claim every trial in @trials {
+    every walk in trial.walks { walk.goes_its_own_way(@ground) }
+  }
+
+// No real visitor ever strays by a square from the surveyed walk of one like them, with the same
+// stops on the same ground.
+pub proof fn Survey.never_misleads(self, real: Park) {
+  claim every day in real.diary {
+    every visit in day.visits {
+      every trial in @trials {
+        every walk in trial.walks {
+          if day.ground == @ground
+              and visit.outing.visitor == walk.outing.visitor
+              and visit.outing.stops == walk.outing.stops {
+            visit.legs == walk.legs
+          }
+        }
+      }
+    }
+  }
+}
 
 pub fn Survey.of(layout: Layout, turf: Turf, wetness: Wetness, chosen: [Numbered]) -> Survey {
+  // The ground is just what a real morning's visitors would find.
+  claim result.layout == layout
+  claim every real: Park {
+    if real.layout == layout and real.turf == turf { result.ground == real.ground(wetness) }
+  }
+
   ground = park.ground_of(layout, turf, wetness)
   trials = chosen.map(row => {
     walks = park.visits_of(outings_on(row.errand, layout, wetness), layout, ground)
@@ -44,6 +75,14 @@ fn one_of_each(errand: Errand, seat: Square?) -> List<Outing> {
     stops,
     seat,
   })
+}
+
+pub spec fn Survey.has_feet_on(self, square: Square) -> Bool {
+  any trial in @trials {
+    any walk in trial.walks {
+      any leg in walk.legs { leg.has(square) }
+    }
+  }
 }
 
 pub fn Survey.crosses(self, square: Square) -> Bool { @trials.any(trial => trial.crosses(square)) }

@@ -114,6 +114,7 @@ pub spec fn can_walk(open: Open, stops: [Square]) -> Bool {
 pub fn Visitor.walk(self, ground: Ground, stops: [Square]) -> List<Leg> {
   proved require can_walk(ground.open, stops)
   claim never panics
+  claim terminates
   claim @takes_easiest(ground, stops, result)
 
   efforts = @efforts(ground)
