@@ -31,6 +31,11 @@ spec fn days_before(turn: Turn) -> Int {
   365 * (turn / 12) + Month.all[..turn % 12].sum(month => month.days)
 }
 
+proof fn month_adds_its_days(turn: Turn) {
+  require turn < months
+  claim days_before(turn + 1) == days_before(turn) + month_of(turn).days
+}
+
 pub type Game {
   pub readonly park: Park,
   pub readonly turn: Turn,
@@ -54,6 +59,8 @@ pub type Game {
   claim @park.diary.size == days_before(@turn)
 
 pub fn Game.new(seed: u64) -> Game {
+  claim result.layout_as_month_began() == result.park.layout
+
   weather = Weather { is_raining: false, wetness: :dry }
   fresh = Park()
   var rng = random.new(seed)
@@ -73,18 +80,25 @@ pub fn Game.pass_month(edit self) {
   claim never panics
   claim terminates
   claim @turn == old @turn + 1
+  claim @layout_as_month_began() == @park.layout
   claim @park.diary.size == old @park.diary.size + month_of(old @turn).days
   claim @park.layout == old @park.layout and (old @park.diary).is_prefix_of(@park.diary)
 
   month = month_of(@turn)
   to_run = @town.errands_in(year_of(@turn))
-  for _ in 0..month.days {
+  for done in 0..month.days {
+    invariant @park.diary.size == old @park.diary.size + done
+    invariant if done > 0 {
+      @park.diary.last() is some(day) and day.layout == @park.layout
+    }
+
     is_weekend = @park.diary.size % 7 >= 5
     @weather = @weather.next_day(month, edit @rng)
     outings = errands.outings_of_day(to_run, @park.layout, @weather, is_weekend, edit @rng)
     @park.pass_day(month, @weather, outings)
   }
 
+  proof month_adds_its_days(@turn)
   @turn += 1
   if @turn < months { @stock.receive(works.delivery(month_of(@turn))) }
 }
@@ -123,6 +137,7 @@ pub fn Game.rearrange(edit self, squares: [Square], item: Item?) {
   // An order that's refused changes nothing, and one that's done changes only the layout.
   claim if fails { identical(self, old self) }
   claim identical(self, Game { ..old self, park: @park })
+  claim @layout_as_month_began() == (old self).layout_as_month_began()
   claim @park.turf == old @park.turf and identical(@park.diary, old @park.diary)
   claim if succeeds {
     works.is_as_ordered(old @park.layout.features, @park.layout.features, squares, item)

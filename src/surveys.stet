@@ -48,6 +48,14 @@ pub fn Survey.of(layout: Layout, turf: Turf, wetness: Wetness, chosen: [Numbered
     if real.layout == layout and real.turf == turf { result.ground == real.ground(wetness) }
   }
 
+  // No errand is left out, and nor is anyone who was sent on it.
+  claim result.trials.size == chosen.size
+  claim every i, trial in result.trials {
+    trial.number == chosen[i].number
+      and trial.errand == chosen[i].errand
+      and trial.walks.map(walk => walk.outing) == outings_on(trial.errand, layout, wetness)
+  }
+
   ground = park.ground_of(layout, turf, wetness)
   trials = chosen.map(row => {
     walks = park.visits_of(outings_on(row.errand, layout, wetness), layout, ground)
@@ -59,6 +67,11 @@ pub fn Survey.of(layout: Layout, turf: Turf, wetness: Wetness, chosen: [Numbered
 
 // Nobody eats out on wet ground, and picnics on the lawn are left out.
 fn outings_on(errand: Errand, layout: Layout, wetness: Wetness) -> List<Outing> {
+  claim every outing in result { outing.visitor.kind == errand.kind }
+  claim if not errand.stops.has(:seat) {
+    result.map(outing => outing.visitor.manners) == Manners.all[..]
+  }
+
   if not errand.is_lunch() { return one_of_each(errand, none) }
   if wetness != :dry { return [] }
   layout.reachable(:bench).flat_map(bench => one_of_each(errand, bench))
