@@ -27,7 +27,8 @@ pub const help = """
   pave SQUARES        lay slabs, which never wear
   hedge SQUARES       plant hedges, which nobody can cross
   bench SQUARES       set benches, which keep picnickers off the lawn
-  bed SQUARES         plant flower beds, which grown-ups walk around
+  bed SQUARES         plant flower beds, which grown-ups walk around only while
+                      they're in flower
   lift SQUARES        put things back in the shed, to use again
                       SQUARES are like f7, or lines like f7-k7 or f7-k7-m9
   next [N]            let a month go by, or N months

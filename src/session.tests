@@ -31,9 +31,16 @@ test "an order that's refused says why, and none of it is done" {
 }
 
 test "any line gets an answer" (verb: u8, rest: Text) {
-  verbs = ["", "pave ", "hedge a1-", "lift ", "map "]
+  verbs = ["", "pave ", "hedge a1-", "lift ", "map ", "survey ", "s wet 1"]
   var play = Session(1)
   expect not play.answer(verbs[Int(verb) % verbs.size] + rest).is_empty()
+}
+
+test "help lists the survey, and says when beds turn grown-ups aside" {
+  var play = Session(1)
+  help = play.answer("help").words().list().join(" ")
+  expect help.contains(" survey [wet] [WHO or N] ")
+  expect help.contains(" which grown-ups walk around only while they're in flower ")
 }
 
 test "there are paths to see once a month has gone by" {
