@@ -55,6 +55,14 @@ Some of each mind the sign more than others. Watch where they go before you spen
 remember that the last keeper's paths can be lifted. A bed on thin or bare lawn is trampled from the
 start and turns nobody aside, so the game warns you when you plant one.
 
+`survey`, or `s`, tries a plan before you spend a month on it. It sends four imagined walkers, one of
+each manners, on each of this month's errands, or on the one whose number you give, which may be next
+July's. Its map has `+` where they only walk since this month's orders, `-` where they only walked
+before them, and `@` where they walk either way. Under it are the errands that would meet mud, and
+where, or go the long way round. Plain `survey` also counts the benches within reach, and names the
+beds that would be trodden, or that too few would pass on a weekday. Picnics on the lawn are left out.
+A survey is of the park as it stands, so real walks drift from it as the month wears the ground.
+
 The judges give 40 marks for the lawn, 20 for flowers that people pass, and 40 for a public with
 nothing to complain of. Gold takes 80.
 
@@ -97,6 +105,14 @@ nothing to complain of. Gold takes 80.
   in `follow`, just when some leg of the errand crossed it. Gates and landmarks keep their names.
   `'` means under one person a day, `+` ten or more, and a digit is less than one from the true rate.
   Choosing the days and the people, and putting the symbols on the page, are only tested.
+- **Surveys.** A surveyed walk is, square for square, the one that any real visitor of that kind and
+  manners takes between the same stops on the same ground, even where routes tie. Surveying changes
+  nothing in the game. Given a layout, its wear, the wetness and the errands, the ground is what a real
+  morning's would be, and each errand but a lunch sends one walker of each manners. The layout "as the
+  month began" is the one from before that month's orders. Given the two surveys, a square's symbol
+  has `@`, `+` or `-` just when it's walked in both, only now or only then, unless it's a gate or a
+  landmark. Choosing what to survey, the walkers' stops, lunches and all that's under the map are only
+  tested.
 
 The compiler also checks that the code that answers orders can't read a clock, a file or anything
 else outside it, so a game depends only on its seed and its orders.
@@ -104,6 +120,9 @@ else outside it, so a game depends only on its seed and its orders.
 ## What's only tested
 - What's printed for `map`, `map wet`, each form of `paths`, and `follow` for each of a month's
   visitors. The maps are read back, and every square is compared with a model.
+- What's printed for `survey`. Through two and a half years of random orders, its map and the lines
+  under it are compared with a model that really sends the walkers.
+- That an errand keeps its number all game.
 - That each day gets its own season's growth, and the errands of its year and its day of the week. A
   year's wear is replayed from the diary with a model.
 - The weather, who comes, the town's plans, complaints, marks and the wording of reports.
@@ -114,4 +133,5 @@ else outside it, so a game depends only on its seed and its orders.
 
 ## What's checked at run time
 That the park as it's first drawn is connected is checked as each game starts. The code that reads
-orders, judges and prints keeps its checks on sums and indexes, and on what a lawn can look like.
+orders, surveys, judges and prints keeps its checks on sums and indexes, on what a lawn can look like,
+and that a surveyed lunch has a bench.
