@@ -2,7 +2,7 @@
 import ./calendar { Wetness }
 import ./errands { Errand, Outing }
 import ./grid { Square }
-import ./layout { Layout }
+import ./layout { Layout, open_squares }
 import ./park { Park, Visit }
 import ./town { Numbered }
 import ./turf { Turf }
@@ -57,12 +57,16 @@ pub fn Survey.of(layout: Layout, turf: Turf, wetness: Wetness, chosen: [Numbered
   }
 
   ground = park.ground_of(layout, turf, wetness)
-  trials = chosen.map(row => {
-    walks = park.visits_of(outings_on(row.errand, layout, wetness), layout, ground)
-    Trial { number: row.number, errand: row.errand, walks }
-  })
-
+  trials = chosen.map(row => trial_of(row, layout, wetness, ground))
   Survey { layout, ground, trials }
+}
+
+fn trial_of(row: Numbered, layout: Layout, wetness: Wetness, ground: Ground) -> Trial {
+  proved require ground.open == open_squares(layout.features)
+  claim every walk in result.walks { walk.goes_its_own_way(ground) }
+
+  walks = park.visits_of(outings_on(row.errand, layout, wetness), layout, ground)
+  Trial { number: row.number, errand: row.errand, walks }
 }
 
 // Nobody eats out on wet ground, and picnics on the lawn are left out.
