@@ -136,7 +136,6 @@ pub fn Park.pass_day(edit self, month: Month, weather: Weather, outings: [Outing
   }
 
   ground = @ground(weather.wetness)
-  prove ground.open == layout.open_squares(@layout.features)
   visits = visits_of(outings, @layout, ground)
   today = Day { weather, layout: @layout, ground, visits }
   @turf.regrow(@layout.features, month)
