@@ -58,7 +58,8 @@ None.
   within reach and back, none when it's wet, and none to the lawn.
 - Next July's errands are only surveyed by number. Any number higher than `errands` shows gets just
   "There's no errand N. Type errands for the list." Surveys work before the first month. After the
-  last, every survey gets "The competition is over.", whatever its number.
+  last, a survey gets "The competition is over.", however high its number.
+- A survey of errand 0, or of both a kind and a number, is refused as unclear.
 - A survey's map compares its walks with the same survey of the park as the month began, with the
   benches that were within reach then. Gates and landmarks keep their names. All that's under the map
   is about the park as it stands, so a map with `-` on it can still have "No walks to survey."
