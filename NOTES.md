@@ -1,7 +1,12 @@
 # Notes
 
 ## Open questions
-None.
+- Is refusing right when `undo SQUARES` can't be done? The ticket gives each square whatever it had,
+  but that can take a slab that's now laid elsewhere (`lift m8`, `pave b3-h3`, `undo m8`), or bring
+  back a hedge that now shuts a gate in. Rules 3 and 5 come first, and rule 12 forbids making room on
+  other squares. So it's refused whole, in the same words as any other order.
+- Should `undo` warn of a trampled bed that it puts back? It doesn't, since that bed was there as the
+  month began, and so isn't being planted (rule 8).
 
 ## Rules that must always hold
 1. The lawn only wears where someone really walked, and every step on it wears it.
@@ -17,6 +22,9 @@ None.
    ground, even where two routes are equally easy.
 10. Surveying changes nothing. It wears no lawn, never shows in `paths` or `follow`, and the game goes
     on just as it would have without it.
+11. After a plain `undo`, the game goes on exactly as if I'd placed and lifted nothing since the month
+    began.
+12. `undo` never changes the wear or the date, and `undo SQUARES` changes no square that I didn't name.
 
 ## Other rules that a player would notice
 - A year runs from July to June, and the judges give trial marks each June before the last.
@@ -39,6 +47,12 @@ None.
   year, 6 slabs, 3 beds, 2 hedges and a bench.
 - An order is done whole or refused whole. Whatever it replaces goes back to the shed, and it passes
   over gates, landmarks, trees and the pond. No work can be done after the competition.
+- `undo` counts each square that it changes, once, and says nothing of the others. With none to put
+  back, it says "Nothing to undo." This month's delivery stays in the shed.
+- `undo SQUARES` is judged by the park that it would leave, so one named square can supply another.
+  If it's short of several things, the reply names the first in the shed's order.
+- `undo` works before the first month. After the last it gets "The competition is over.", unless its
+  squares are badly written, which is told first, as for `lift`.
 - People only eat out when the ground is dry. Each picks a free bench that they can reach, or else a
   spot on the lawn. A bench seats one person a day.
 - Rain keeps about half the joggers and children at home. The keeper's work never changes who comes.
@@ -70,5 +84,6 @@ None.
   walk crosses it. Too few pass it if the errands with a walk on one of its eight neighbors have under
   3 weekday people between them. A bed can be on both lists.
 - A survey's lists name each square once, row by row from the top, left to right.
-- Orders may be in either case, and `next`, `map`, `paths`, `follow`, `survey`, `errands`, `judges` and
-  `quit` may be cut to their first letter. Blank lines are ignored, and the end of input ends the game.
+- Orders may be in either case, and `undo`, `next`, `map`, `paths`, `follow`, `survey`, `errands`,
+  `judges` and `quit` may be cut to their first letter. Blank lines are ignored, and the end of input
+  ends the game.
