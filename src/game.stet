@@ -152,6 +152,13 @@ pub fn Game.rearrange(edit self, squares: [Square], item: Item?) {
   @park.layout = works.rearranged(@park.layout, @stock, squares, item)
 }
 
+// Puts these squares back as they were when the month began.
+pub fn Game.undo(edit self, squares: [Square]) {
+  require not @is_over()
+
+  @park.layout = works.restored(@park.layout, @stock, squares, @layout_as_month_began())
+}
+
 // The days of the month that has just ended. There are none at the start of the game.
 pub fn Game.last_month(self) -> [Day] {
   claim identical(result, @park.diary[days_before(max(@turn - 1, 0))..])

@@ -107,6 +107,17 @@ test "a month brings one delivery" {
   expect Item.all.map(item => game.in_shed(item)) == [7, 6, 1, 5]
 }
 
+test "squares go back to how the month began, and no further" {
+  var game = Game(1)
+  game.rearrange(helpers.squares("b3 c3"), :hedge)
+  game.pass_month()
+  game.rearrange(helpers.squares("b3 c3 d3"), :slab)
+  game.undo(helpers.squares("b3 d3"))
+  expect helpers.squares("b3 c3 d3").map(square => game.park.layout.features[square])
+    == [:hedge, :paving, :lawn]
+  expect Item.all.map(item => game.in_shed(item)) == [6, 5, 1, 4]
+}
+
 // A plain model of the rule about fencing, which floods the park from School Gate. It needs no
 // diagonal steps, since they're only allowed where two straight ones would do.
 fn model_is_connected(features: Features) -> Bool {

@@ -105,6 +105,19 @@ pub fn rearranged(before: Layout, stock: Stock, squares: [Square], item: Item?) 
     if can_change(features[square]) { features[square] = item?.feature else :lawn }
   }
 
+  checked_layout(features, stock)
+}
+
+// Gives each square what it had earlier. That can be refused like any other work, since what stood
+// there may now be in use elsewhere, and an old hedge may join up with new ones.
+pub fn restored(before: Layout, stock: Stock, squares: [Square], earlier: Layout) -> Layout {
+  var features = before.features
+  for square in squares { features[square] = earlier.features[square] }
+  checked_layout(features, stock)
+}
+
+// Refuses work that takes more than the keeper owns, or cuts a place off.
+fn checked_layout(features: Features, stock: Stock) -> Layout {
   for needed in Item.all {
     left = stock.in_shed(features, needed)
     if left < 0 { fail Shortage { item: needed, missing: -left } }

@@ -48,3 +48,23 @@ test "hedges that would shut a gate in are refused" {
 test "a year brings 6 slabs, 2 hedges, a bench and 3 beds" {
   expect Item.all.map(item => Month.all.count(month => delivery(month) == item)) == [6, 2, 1, 3]
 }
+
+fn put_back(before: Layout, names: Str, earlier: Layout) -> Layout {
+  restored(before, first_stock(), squares(names), earlier)
+}
+
+test "what's been moved can only be put back along with the square that it went to" {
+  item = each(Item.all)
+  earlier =
+    rearranged(Layout.original(), first_stock(), squares("e3 f3 g3 h3 i3 j3")[..item.spare], item)
+  moved = work(work(earlier, "e3", none), "e5", item)
+  expect put_back(moved, "e3", earlier) fails Shortage { missing: 1, .. }
+  expect put_back(moved, each("e3 e5", "e5 e3"), earlier) == earlier
+}
+
+test "an old hedge isn't put back where it would shut a gate in with new ones" {
+  earlier = work(Layout.original(), "d1 e2", :hedge)
+  moved = work(work(earlier, "d1", none), "f1", :hedge)
+  expect put_back(moved, "d1", earlier) fails layout.CutOff { from: :school, .. }
+  expect put_back(moved, "d1 f1", earlier) == earlier
+}
