@@ -41,6 +41,7 @@ That game's fourth month goes like this:
 |-|-|
 | `pave`, `hedge`, `bench` or `bed`, then squares | Places things, on squares such as `f7` or lines such as `f7-k7-m9` |
 | `lift`, then squares | Puts things back in the shed, to use again |
+| `undo`, or `undo` and then squares | Puts every square, or just those, back as it was when this month began |
 | `next`, `next 3` | Lets a month go by, or several |
 | `map`, `map wet` | Shows the park today, or as it would be after rain |
 | `paths`, `paths children`, `paths all` | Maps where people walked last month, or in all your time |
@@ -62,6 +63,11 @@ before them, and `@` where they walk either way. Under it are the errands that w
 where, or go the long way round. Plain `survey` also counts the benches within reach, and names the
 beds that would be trodden, or that too few would pass on a weekday. Picnics on the lawn are left out.
 A survey is of the park as it stands, so real walks drift from it as the month wears the ground.
+
+`undo`, or `u`, drops a plan, and `undo m13` drops just that part of it. It never reaches back past a
+`next`, and can't itself be undone. Plain `undo` is never refused before the competition. Undoing only
+some squares is refused if what they had is now in use elsewhere and the shed has too few, or if an
+old hedge would cut a place off. Name the squares that are in the way too, or lift them first.
 
 The judges give 40 marks for the lawn, 20 for flowers that people pass, and 40 for a public with
 nothing to complain of. Gold takes 80.

@@ -6,6 +6,7 @@ import ./works { Item }
 
 pub type Command =
   | rearrange(squares: List<Square>, item: Item?)
+  | undo(squares: List<Square>)
   | next(months: Count)
   | map
   | wet_map
@@ -36,6 +37,8 @@ pub fn parse(line: Str) -> Command {
     ["bench", ..] => :rearrange(parse_squares(words[1..]), :bench)
     ["bed", ..] => :rearrange(parse_squares(words[1..]), :bed)
     ["lift", ..] => :rearrange(parse_squares(words[1..]), none)
+    ["undo" | "u"] => :undo(grid.squares_where(_ => true))
+    ["undo" | "u", ..] => :undo(parse_squares(words[1..]))
     ["next" | "n"] => :next(1)
     ["next" | "n", count] => :next(parse_count(count))
     ["map" | "m"] => :map

@@ -62,6 +62,11 @@ test "squares come one at a time or in lines, and each is named once" {
   expect parse("bed a1-a1") == :rearrange(squares("a1"), :bed)
 }
 
+test "undo takes squares as lift does, and with none it means the whole park" {
+  expect parse("U c1-a1 b1 Z14") == :undo(squares("c1 b1 a1 z14"))
+  expect parse(each("undo", "u")) == :undo(List.filled_by(26 * 14, square => Square(square)))
+}
+
 test "squares that aren't in the park or in line are refused" {
   expect parse(
     each("pave", "pave a15", "pave a1-", "pave -", "pave a1-c2", "bench a1 é")

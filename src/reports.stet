@@ -31,6 +31,7 @@ pub const help = """
                       they're in flower
   lift SQUARES        put things back in the shed, to use again
                       SQUARES are like f7, or lines like f7-k7 or f7-k7-m9
+  undo [SQUARES]      put every square, or just these, back as this month began
   next [N]            let a month go by, or N months
   map                 the park today
   map wet             the park as it would be after rain
@@ -214,6 +215,12 @@ fn trampled_as_planted(before: Features, after: Park, squares: [Square]) -> List
   squares
     .filter(square => before[square] != :bed and after.layout.features[square] == :bed)
     .filter(square => surfaces[square] != :flowers)
+}
+
+pub fn work_undone(before: Features, after: Features) -> Text {
+  changed = grid.squares_where(square => before[square] != after[square]).size
+  if changed == 0 { return "Nothing to undo." }
+  "Put back {changed.with_noun("square", "squares")}."
 }
 
 pub fn shortage(short: Shortage) -> Text {

@@ -27,7 +27,7 @@ pub fn Session.answer(edit self, line: Str) -> Text uses nothing {
 
 fn Session.obey(edit self, command: Command) -> Text {
   // Looking changes nothing, and nor does any order after the competition.
-  claim if command is not :rearrange(_, _) | :next(_) or (old @game).is_over() {
+  claim if command is not :rearrange(_, _) | :undo(_) | :next(_) or (old @game).is_over() {
     identical(@game, old @game)
   }
 
@@ -54,6 +54,7 @@ fn Session.obey(edit self, command: Command) -> Text {
 
   match command {
     :rearrange(squares, item) => @rearrange(squares, item)
+    :undo(squares) => @undo(squares)
     :next(count) => @pass_months(count)
     :map => reports.today(@game)
     :wet_map => reports.park_map(@game, :soaked)
@@ -81,6 +82,19 @@ fn Session.rearrange(edit self, squares: [Square], item: Item?) -> Text {
   }
 
   reports.work_done(before, @game.park, squares)
+}
+
+fn Session.undo(edit self, squares: [Square]) -> Text {
+  if @game.is_over() { return verdicts.too_late }
+  before = @game.park.layout.features
+  @game.undo(squares) catch e {
+    return match e {
+      Shortage(short) => reports.shortage(short)
+      CutOff(cut) => reports.cut_off(cut)
+    }
+  }
+
+  reports.work_undone(before, @game.park.layout.features)
 }
 
 fn Session.pass_months(edit self, count: Count) -> Text {

@@ -31,7 +31,7 @@ test "an order that's refused says why, and none of it is done" {
 }
 
 test "any line gets an answer" (verb: u8, rest: Text) {
-  verbs = ["", "pave ", "hedge a1-", "lift ", "map ", "survey ", "s wet 1"]
+  verbs = ["", "pave ", "hedge a1-", "lift ", "map ", "survey ", "s wet 1", "undo ", "u a1-"]
   var play = Session(1)
   expect not play.answer(verbs[Int(verb) % verbs.size] + rest).is_empty()
 }
@@ -407,4 +407,103 @@ test "an order warns of just those beds that it makes the map show as trampled" 
     warning = if names.is_empty() { "" } else { "\n{too_worn(names.join(" "))}" }
     expect reply == reply.lines()[0] + warning
   }
+}
+
+fn after(orders: [Str]) -> Session {
+  var play = Session(1)
+  for order in orders { _ = play.answer(order) }
+  play
+}
+
+fn Session.shed(self) -> List<Int> { Item.all.map(item => @game.in_shed(item)) }
+
+fn Session.shown_on(edit self, names: Str) -> Text {
+  shown = symbols_in(@answer("map"))
+  helpers.squares(names).map(square => shown[square]).join("")
+}
+
+test "help lists undo" {
+  var play = after([])
+  expect play.answer("help").contains("\nundo [SQUARES] ")
+}
+
+test "undo puts every square back, and a second one doesn't bring the work back" {
+  var play = after(["pave q6-u2", "hedge j13-o13", "bed b6-e6"]), fresh = after([])
+  for reply in ["Put back 15 squares.", "Nothing to undo."] {
+    expect play.answer("undo") == reply
+    expect play.answer("map") == fresh.answer("map") and play.shed() == [6, 6, 1, 4]
+  }
+}
+
+test "undoing one square keeps the rest of the work" {
+  var play = after(["hedge j13-o13"])
+  expect play.answer("undo m13") == "Put back 1 square."
+  expect play.shown_on("j13 k13 l13 m13 n13 o13") == "######[]####" and play.shed() == [6, 1, 1, 4]
+  expect symbols_in(play.answer("survey 4")).all(symbol => symbol[0] is not '+' | '-')
+}
+
+test "undo counts each square that changes once, and says nothing of the others" {
+  var play = after(["lift m8-m13"])
+  expect play.answer("undo m8-m10 m9 a1 m7 z12") == "Put back 3 squares."
+  expect play.shown_on("m8 m9 m10 m11 m12 m13") == "[][][]. . . " and play.shed() == [9, 6, 1, 4]
+  expect play.answer("undo a1 m8") == "Nothing to undo."
+}
+
+test "a square gets what it began with, however often it's been changed" {
+  var play = after(["bed b6", "bench b6", "pave b6"])
+  expect play.answer("U B6") == "Put back 1 square."
+  expect play.shown_on("b6") == ". " and play.shed() == [6, 6, 1, 4]
+  for order in ["pave c6", "lift c6"] { _ = play.answer(order) }
+  expect play.answer("undo") == "Nothing to undo."
+}
+
+test "undo never reaches back past next, and leaves this month's delivery in the shed" {
+  var play = after(["pave q6-u2", "next"])
+  expect play.answer("undo") == "Nothing to undo."
+  _ = play.answer("lift q6-s4")
+  expect play.answer("undo") == "Put back 3 squares."
+  expect play.shown_on("q6 r5 s4 t3 u2") == "[][][][][]" and play.shed() == [2, 6, 1, 4]
+}
+
+test "after undo, the game goes on as if no work had been done" {
+  var play = after(["next 3", "pave q6-u2", "bench n12"]), idle = after(["next 3"])
+  expect play.answer("u") == "Put back 6 squares."
+  told = play.answer("next 9")
+  expect told == idle.answer("next 9") and told.contains("\n  Total    13/100\n")
+}
+
+test "undo answers bad squares as lift does" {
+  var play = after(["pave b2"])
+  expect play.answer("undo z15") == "Squares run from a1 to z14. Name them as in f7 or f7-k7."
+  bad = each("b2 z15", "b2-", "b2-c4", "all")
+  expect play.answer("undo {bad}") == play.answer("lift {bad}")
+  expect play.shown_on("b2") == "[]"
+}
+
+test "an undo that would leave the shed short is refused whole, though a plain one isn't" {
+  var play = after(["lift m8", "pave b3-h3", "hedge b5"])
+  expect play.answer("undo b5 m8") == "Refused: you're 1 slab short."
+  expect play.shown_on("b5 m8") == "##. " and play.shed() == [0, 5, 1, 4]
+  expect play.answer("undo") == "Put back 9 squares."
+}
+
+test "an undo that's short of several things names the first in the shed's order" {
+  var play = after(["bench b5", "next", "lift b5 m8", "bench b6", "pave b3-i3"])
+  expect play.answer("undo b5 m8") == "Refused: you're 1 slab short."
+  expect play.answer("undo b5 m8 b3") == "Refused: you're 1 bench short."
+  expect play.answer("undo b5 m8 b3 b6") == "Put back 4 squares."
+}
+
+test "an undo that would shut a gate in is refused whole, though a plain one isn't" {
+  var play = after(["hedge d1 e2", "next", "lift d1", "hedge f1", "pave b3"])
+  expect play.answer("undo b3 d1")
+    == "Refused: there would be no way from School Gate to Station Gate."
+  expect play.shown_on("b3 d1 f1") == "[]. ##"
+  expect play.answer("undo") == "Put back 3 squares."
+}
+
+test "a trampled bed is put back as it was, with no warning" {
+  var play = after(["next", "bed t3", "next", "lift t3"])
+  expect play.answer(each("undo", "undo t3")) == "Put back 1 square."
+  expect play.shown_on("t3") == "xx"
 }

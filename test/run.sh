@@ -53,3 +53,12 @@ There's no errand 18. Type errands for the list.
 The competition is over.
 The competition is over.
 The competition is over." ]
+
+# Work can be undone in the last month, but not after the competition.
+printf 'next 59\npave b2 c2\nundo c2\nnext\nundo\nundo b2\nundo z15\nmap\n' | "$PROGRAM" --seed 1 > undone
+[ "$(grep -E '^Put back|^Nothing to|^The competition is|^Squares run' undone)" = "\
+Put back 1 square.
+The competition is over.
+The competition is over.
+Squares run from a1 to z14. Name them as in f7 or f7-k7." ]
+tail -n 22 undone | grep -qF ' 2 |&&[]::'
