@@ -118,22 +118,6 @@ test "squares go back to how the month began, and no further" {
   expect Item.all.map(item => game.in_shed(item)) == [6, 5, 1, 4]
 }
 
-// A plain model of the rule about fencing, which floods the park from School Gate. It needs no
-// diagonal steps, since they're only allowed where two straight ones would do.
-fn model_is_connected(features: Features) -> Bool {
-  var reached = Set.of([(4, 0)]), waiting: List<(Int, Int)> = [(4, 0)]
-  while waiting.pop() is some((x, y)) {
-    for (next_x, next_y) in [(x - 1, y), (x + 1, y), (x, y - 1), (x, y + 1)] {
-      if not (0 <= next_x < 26 and 0 <= next_y < 14) or reached.has((next_x, next_y)) { continue }
-      if features[next_y * 26 + next_x] is :hedge | :tree | :pond { continue }
-      reached.add((next_x, next_y))
-      waiting.push((next_x, next_y))
-    }
-  }
-
-  reached.count(((x, y)) => features[y * 26 + x] is :place(_)) == 10
-}
-
 fn model_has_enough(features: Features) -> Bool {
   owned: List<(Feature, Int)> = [(:paving, 35), (:hedge, 6), (:bench, 1), (:bed, 4)]
   owned.all(((feature, most)) => features.count(other => other == feature) <= most)
@@ -152,7 +136,7 @@ test "an order is refused just when a plain model says so" (seed: u32, target: P
     item = choices[rng.below(choices.size)]
     var wanted = model
     for square in squares { wanted[square] = item?.feature else :lawn }
-    is_allowed = model_has_enough(wanted) and model_is_connected(wanted)
+    is_allowed = model_has_enough(wanted) and helpers.model_is_connected(wanted)
     if is_allowed {
       model = wanted
       expect game.rearrange(squares, item) succeeds

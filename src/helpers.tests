@@ -24,3 +24,19 @@ pub fn symbols_in(printed: Str) -> List<Text> {
 
   symbols
 }
+
+// A plain model of the rule about fencing, which floods the park from School Gate. It needs no
+// diagonal steps, since they're only allowed where two straight ones would do.
+pub fn model_is_connected(features: Features) -> Bool {
+  var reached = Set.of([(4, 0)]), waiting: List<(Int, Int)> = [(4, 0)]
+  while waiting.pop() is some((x, y)) {
+    for (next_x, next_y) in [(x - 1, y), (x + 1, y), (x, y - 1), (x, y + 1)] {
+      if not (0 <= next_x < 26 and 0 <= next_y < 14) or reached.has((next_x, next_y)) { continue }
+      if features[next_y * 26 + next_x] is :hedge | :tree | :pond { continue }
+      reached.add((next_x, next_y))
+      waiting.push((next_x, next_y))
+    }
+  }
+
+  reached.count(((x, y)) => features[y * 26 + x] is :place(_)) == 10
+}

@@ -507,3 +507,63 @@ test "a trampled bed is put back as it was, with no warning" {
   expect play.answer(each("undo", "undo t3")) == "Put back 1 square."
   expect play.shown_on("t3") == "xx"
 }
+
+// A plain model of an undo. It keeps a shed of its own, and gives the reply or how that begins.
+fn model_undo(edit now: Features, edit shed: List<Int>, began: Features, named: [Square]) -> Text {
+  var wanted = now, left = copy shed, count = 0
+  for square in named {
+    if wanted[square] == began[square] { continue }
+    for i, feature in [Feature.paving, Feature.hedge, Feature.bench, Feature.bed] {
+      if wanted[square] == feature { left[i] += 1 }
+      if began[square] == feature { left[i] -= 1 }
+    }
+
+    wanted[square] = began[square]
+    count += 1
+  }
+
+  if left.first_where(spare => spare < 0) is some(spare) { return "Refused: you're {-spare} " }
+  if not helpers.model_is_connected(wanted) { return "Refused: there would be no way from " }
+  now = wanted
+  shed = left
+  match count {
+    0 => "Nothing to undo."
+    1 => "Put back 1 square."
+    else => "Put back {count} squares."
+  }
+}
+
+// The work is all around School Gate, where three hedges shut it in, and there's only one bench.
+test "undo matches a plain model through three months of random work" {
+  set_time_limit(120s)
+  var play = after(["hedge d1 e2", "bench b7"]), rng = random.new(each(1, 2, 3))
+  var replies = Set<Text>()
+  plot = helpers.squares("d1 e2 f1 e1 b7")
+  verbs = ["hedge", "hedge", "hedge", "hedge", "bench", "bench", "bed", "pave", "lift"]
+  for _ in 0..3 {
+    play.game.pass_month()
+    began = copy play.game
+    for _ in 0..100 {
+      _ = play.answer("{verbs[rng.below(verbs.size)]} {grid.names_of(rng.sample(plot, 1))}")
+
+      // Each undo is tried on a copy, so that the work piles up.
+      named = List.filled_by(rng.between(1, 3), _ => plot[rng.below(plot.size)])
+      var trial = copy play, features = copy play.game.park.layout.features, shed = play.shed()
+      expected = model_undo(edit features, edit shed, began.park.layout.features, named)
+      reply = trial.answer("undo {grid.names_of(named)}")
+      replies.add(reply)
+      expect reply == expected or (expected.starts_with("Refused") and reply.starts_with(expected))
+      expect trial.game.park.layout.features == features and trial.shed() == shed
+      expect trial.game.park.turf == began.park.turf and trial.game.turn == began.turn
+
+      expected_of_all = model_undo(edit features, edit shed, began.park.layout.features, plot)
+      expect trial.answer("undo") == expected_of_all
+      expect trial.game.park == began.park
+    }
+  }
+
+  // The work really did lead to each kind of reply.
+  for start in ["Nothing", "Put back 2", "Refused: you're", "Refused: there"] {
+    expect replies.any(reply => reply.starts_with(start))
+  }
+}
