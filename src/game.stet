@@ -55,6 +55,12 @@ pub type Game {
   claim every square, drawn in plan.original {
     if drawn is :tree | :pond | :place(_) { @park.layout.features[square] == drawn }
   }
+  // The layout that the month began with still keeps those rules, so the keeper can go back to it.
+  claim if @park.diary.last() is some(day) {
+    @stock.covers(day.layout.features) and every square, drawn in plan.original {
+      if drawn is :tree | :pond | :place(_) { day.layout.features[square] == drawn }
+    }
+  }
   // The diary has every day of every month so far.
   claim @park.diary.size == days_before(@turn)
 
@@ -130,6 +136,12 @@ pub spec fn Game.allows(self, wanted: Features) -> Bool {
   @stock.covers(wanted) and layout.is_connected(wanted)
 }
 
+pub spec fn Game.differs_only_in_layout(self, other: Game) -> Bool {
+  identical(self, Game { ..other, park: @park })
+    and @park.turf == other.park.turf
+    and identical(@park.diary, other.park.diary)
+}
+
 // Puts an item on each square, or with none, puts the lawn back.
 pub fn Game.rearrange(edit self, squares: [Square], item: Item?) {
   require not @is_over()
@@ -155,6 +167,28 @@ pub fn Game.rearrange(edit self, squares: [Square], item: Item?) {
 // Puts these squares back as they were when the month began.
 pub fn Game.undo(edit self, squares: [Square]) {
   require not @is_over()
+  spec before = old @park.layout.features
+  spec began = (old self).layout_as_month_began()
+
+  // An undo that's refused changes nothing, and one that's done changes only the layout.
+  claim if fails { identical(self, old self) }
+  claim identical(self, Game { ..old self, park: @park })
+  claim @layout_as_month_began() == began
+  claim @park.turf == old @park.turf and identical(@park.diary, old @park.diary)
+  claim if succeeds {
+    works.is_put_back(before, @park.layout.features, squares, began.features)
+  }
+
+  claim every wanted: Features {
+    if works.is_put_back(before, wanted, squares, began.features) {
+      succeeds == (old self).allows(wanted)
+    }
+  }
+
+  // Undoing everything is never refused.
+  claim if every square in 0..grid.area { squares.has(square) } {
+    succeeds and @park.layout == began
+  }
 
   @park.layout = works.restored(@park.layout, @stock, squares, @layout_as_month_began())
 }

@@ -52,6 +52,36 @@ fn Session.obey(edit self, command: Command) -> Text {
     }
   }
 
+  // So is an undo, and one of the whole park is always allowed.
+  claim if command is :undo(squares) and not (old @game).is_over() {
+    every wanted: Features {
+      if works.is_put_back(
+        old @game.park.layout.features,
+        wanted,
+        squares,
+        (old @game).layout_as_month_began().features,
+      ) {
+        if (old @game).allows(wanted) {
+          @game.park.layout.features == wanted
+        } else {
+          identical(@game, old @game)
+        }
+      }
+    }
+  }
+
+  claim if command is :undo(squares) and not (old @game).is_over() {
+    if every square in 0..grid.area { squares.has(square) } {
+      @game.park.layout == (old @game).layout_as_month_began()
+    }
+  }
+
+  // Within a month only the layout changes, so putting that back leaves no trace of the work.
+  claim if command is not :next(_) {
+    @game.differs_only_in_layout(old @game)
+      and @game.layout_as_month_began() == (old @game).layout_as_month_began()
+  }
+
   match command {
     :rearrange(squares, item) => @rearrange(squares, item)
     :undo(squares) => @undo(squares)

@@ -108,9 +108,32 @@ pub fn rearranged(before: Layout, stock: Stock, squares: [Square], item: Item?) 
   checked_layout(features, stock)
 }
 
+// `after` is `before` with these squares as they were earlier, and nothing else changed.
+pub spec fn is_put_back(
+  before: Features,
+  after: Features,
+  squares: [Square],
+  earlier: Features,
+) -> Bool {
+  every square in 0..grid.area {
+    after[square] == if squares.has(square) { earlier[square] } else { before[square] }
+  }
+}
+
 // Gives each square what it had earlier. That can be refused like any other work, since what stood
 // there may now be in use elsewhere, and an old hedge may join up with new ones.
 pub fn restored(before: Layout, stock: Stock, squares: [Square], earlier: Layout) -> Layout {
+  claim if succeeds { stock.covers(result.features) }
+  claim if succeeds {
+    is_put_back(before.features, result.features, squares, earlier.features)
+  }
+
+  claim every wanted: Features {
+    if is_put_back(before.features, wanted, squares, earlier.features) {
+      succeeds == (stock.covers(wanted) and layout.is_connected(wanted))
+    }
+  }
+
   var features = before.features
   for square in squares { features[square] = earlier.features[square] }
   checked_layout(features, stock)
@@ -118,6 +141,9 @@ pub fn restored(before: Layout, stock: Stock, squares: [Square], earlier: Layout
 
 // Refuses work that takes more than the keeper owns, or cuts a place off.
 fn checked_layout(features: Features, stock: Stock) -> Layout {
+  claim succeeds == (stock.covers(features) and layout.is_connected(features))
+  claim if succeeds { result.features == features }
+
   for needed in Item.all {
     left = stock.in_shed(features, needed)
     if left < 0 { fail Shortage { item: needed, missing: -left } }
