@@ -100,6 +100,11 @@ nothing to complain of. Gold takes 80.
   place off. It's then not done at all, and otherwise it's done whole, and changes only the layout.
   Looking at maps or reports changes nothing. Reading the order, wording the reply and what each
   month delivers are only tested.
+- **Undo.** Given the squares, an undo gives each just what it had as the month began, and changes no
+  other square, nor the wear, the date or anything else. Until the competition, it's refused just when
+  that would leave you short or cut a place off, and then nothing changes. An undo of every square is
+  never refused, and leaves the game exactly as the month began, whatever orders came in between.
+  Reading the order, that plain `undo` names every square, and the reply and its count are only tested.
 - **Warnings.** Given the park before and after an order, the squares picked for "Too worn to flower"
   are just the order's new beds whose symbol is `xx`, in any weather. Printing that line, with each
   square once and in order, is only tested, against the map.
@@ -128,6 +133,8 @@ else outside it, so a game depends only on its seed and its orders.
   visitors. The maps are read back, and every square is compared with a model.
 - What's printed for `survey`. Through two and a half years of random orders, its map and the lines
   under it are compared with a model that really sends the walkers.
+- What's printed for `undo`. Through three months of random work, its reply and the shed are compared
+  with a model.
 - That an errand keeps its number all game.
 - That each day gets its own season's growth, and the errands of its year and its day of the week. A
   year's wear is replayed from the diary with a model.
