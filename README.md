@@ -73,57 +73,51 @@ The judges give 40 marks for the lawn, 20 for flowers that people pass, and 40 f
 nothing to complain of. Gold takes 80.
 
 ## What's proved
-- **Wear.** A square is only ever worn if somebody's route crossed it, and it only gets more worn on
-  a day when one did. Each day, its wear changes by exactly the day's growth and then every step of
-  every errand, so nobody crosses lawn or a bed without leaving a mark, until it's worn right out.
-  Ground with no wear is never flattened, thin or bare. Placing or lifting things never changes the
-  wear. The rates of wear and growth are only tested.
-- **Routes.** From each stop of an errand to the next, no route is easier for that visitor than the
-  one they take, on the ground as it was that morning. A step can go to any of the eight neighbors,
-  unless it would enter a hedge, a tree or the pond, or cut its corner. A step's effort is its length,
-  5 or diagonally 7, times the sum of what the visitor minds its two squares, however hard they are.
-  How much each visitor minds each surface is only tested.
-- **Gates.** Every gate and landmark can always be reached from every other. They stay where they
-  were drawn, as do the trees and the pond.
-- **Seats.** The search for benches and lawn finds just those that can be reached, and every visitor
-  has a way to each of their stops. That all of those seats are offered, and which is picked, are
+The rules below are proved, with one gap that they all share. Reading what you type, picking the days,
+people or errands to show, and printing the answer are only tested.
+
+- **Wear.** A square only gets more worn on a day when somebody's route crosses it, and unworn ground
+  never looks worn. Each day the grass grows, and then every step on lawn or a bed adds wear, until the
+  square is worn right out. Nothing else changes the wear, not even placing or lifting things. The
+  rates of wear and growth are only tested.
+- **Routes.** From each stop to the next, every visitor takes a route that's easiest for them, on the
+  ground as it was that morning. They can step to any of the eight neighbors, but not into a hedge, a
+  tree or the pond, or across its corner. A step's effort is its length (5, or 7 diagonally) times how
+  much they mind its two squares together. Which surface a square counts as, and how much each visitor
+  minds it, are only tested, beyond what Trails says.
+- **Trails.** Everyone finds flattened lawn easier than fresh grass, thin easier still and bare easiest.
+  More wear never makes lawn harder until it's mud, which grown-ups find harder than fresh grass.
+  There's only mud where the ground is both worn and wet, and lawn that's worn right out is always mud
+  when it's soaked. How much wear each stage takes is only tested.
+- **Gates.** Every gate and landmark can always be reached from every other. They never move, and nor
+  do the trees or the pond.
+- **Seats.** Nobody sets out for a seat, or any other stop, that they can't reach. That every bench and
+  patch of lawn within reach is on offer, and which one is picked, are only tested.
+- **Orders.** You own just what you began with and what's been delivered, and whatever isn't in the park
+  is in the shed. Until the competition, placing or lifting is refused exactly when it would leave you
+  short or cut a place off. A refused order changes nothing. Any other is done whole, and changes only
+  what stands on its squares. Maps, reports and surveys change nothing. What each month delivers is
   only tested.
-- **No month gets stuck.** However you lay out the park, working out a month's weather, walks and
-  wear always ends without a panic, unless memory runs out. This stops short of judging and printing.
-- **Trails.** Everyone finds each stage of worn lawn easier than the one before, and more wear never
-  makes it harder until it's mud. Grown-ups find mud harder than fresh grass, and there's only mud
-  where the ground is both worn and wet. A patch that's worn right out is mud whenever it's soaked.
-  How much wear each stage takes is only tested.
-- **Orders.** You own just what you began with and what's been delivered, and the park never holds
-  more. Every item counts, on whichever square it stands, and the shed holds exactly the rest. Until
-  the competition, an order to place or lift is refused just when it would leave you short or cut a
-  place off. It's then not done at all, and otherwise it's done whole, and changes only the layout.
-  Looking at maps or reports changes nothing. Reading the order, wording the reply and what each
-  month delivers are only tested.
-- **Undo.** Given the squares, an undo gives each just what it had as the month began, and changes no
-  other square, nor the wear, the date or anything else. Until the competition, it's refused just when
-  that would leave you short or cut a place off, and then nothing changes. An undo of every square is
-  never refused, and leaves the game exactly as the month began, whatever orders came in between.
-  Reading the order, that plain `undo` names every square, and the reply and its count are only tested.
-- **Warnings.** Given the park before and after an order, the squares picked for "Too worn to flower"
-  are just the order's new beds whose symbol is `xx`, in any weather. Printing that line, with each
-  square once and in order, is only tested, against the map.
-- **Time.** The game ends after exactly five years of 365 days. `next N` passes N months, or as many
-  as are left, and nothing changes the park after that. The judges never inspect a park that hasn't
+- **Undo.** An undo gives its squares what they had as the month began, and changes nothing else: no
+  other square, nor the wear or the date. It's refused on the same terms as placing or lifting. Until
+  the competition, undoing every square is never refused, and leaves the game exactly as the month
+  began. That plain `undo` means every square is only tested.
+- **Warnings.** The beds picked for "Too worn to flower" are exactly the order's new beds that the map
+  shows as `xx`, in any weather.
+- **Time.** The game ends after exactly five years of 365 days, and nothing changes the park after
+  that. `next N` passes N months, or as many as are left. The judges never inspect a park that hasn't
   opened.
-- **Maps.** Given the days and the kind of visitor, the counts behind `paths` are exactly the number
-  of people who crossed each square. A square's symbol has a mark just when its count isn't zero, or
-  in `follow`, just when some leg of the errand crossed it. Gates and landmarks keep their names.
-  `'` means under one person a day, `+` ten or more, and a digit is less than one from the true rate.
-  Choosing the days and the people, and putting the symbols on the page, are only tested.
-- **Surveys.** A surveyed walk is, square for square, the one that any real visitor of that kind and
-  manners takes between the same stops on the same ground, even where routes tie. Surveying changes
-  nothing in the game. Given a layout, its wear, the wetness and the errands, the ground is what a real
-  morning's would be, and each errand but a lunch sends one walker of each manners. The layout "as the
-  month began" is the one from before that month's orders. Given the two surveys, a square's symbol
-  has `@`, `+` or `-` just when it's walked in both, only now or only then, unless it's a gate or a
-  landmark. Choosing what to survey, the walkers' stops, lunches and all that's under the map are only
-  tested.
+- **No month gets stuck.** However you lay out the park, working out a month's weather, walks and wear
+  always finishes without a crash, unless memory runs out. This doesn't cover judging or printing.
+- **Maps.** `paths` counts exactly how many people crossed each square, and marks just the squares that
+  somebody crossed. `'` means under one person a day, `+` ten or more, and a digit is out by less than
+  one. `follow` marks just the squares on the visitor's route. No map marks a gate or a landmark.
+- **Surveys.** A surveyed walker takes the very route that a real visitor of that kind and manners
+  would, between the same stops on the same ground, even where routes tie. A survey's ground is what
+  real visitors would find with that layout, wear and wetness. Each errand but a lunch sends one walker
+  of each manners. The map compares two surveys, and has `@` just where both walk, `+` where only the
+  later does, and `-` where only the earlier does. That the earlier one is of the park as the month
+  began is only tested, as are the walkers' stops, lunches and all that's under the map.
 
 The compiler also checks that the code that answers orders can't read a clock, a file or anything
 else outside it, so a game depends only on its seed and its orders.
