@@ -31,3 +31,31 @@ with `--seed 1`.
 4. A survey never lists the mud that children cross, since they don't mind it. After `next 6`,
    `survey wet children` draws them through mud, over "No muddy shoes or long ways round." README.md
    says that it lists "the errands that would meet mud".
+
+## 2027-01-08, second look: what happens during a month (b6bb3d6)
+No bug found.
+
+What I tried, with the built program, where the review above didn't look:
+- Six whole games, four with random work and two with test/gold.sh's wish list. I read every visitor
+  back with `follow`, about 290,000 of them, and kept the wear of every square in a model of my own,
+  with the code's rates. It agreed with every day's ground, and with every bed warning in the random
+  games. It did disagree when I gave it a wrong rate of wear or a wrong number of admirers.
+- Every one of those routes was an easiest one by the efforts that `follow` prints. About 230,000 were
+  on days with a trampled bed, which the last review skipped.
+- Each month's complaints, marks and `paths` maps, for each kind and for all time, matched my own
+  counts. Nobody ran an errand that wasn't open, or beyond its weekday or weekend number. Lunches were
+  only on dry days, one to a bench, and on the lawn only when every bench within reach was taken.
+- About 7,600 real walks on the first day of a month all lay on their errand's survey, dry or wet.
+  Where they met mud, went the long way round or trod a bed on dry ground, the survey had said so.
+- One bed on each fresh or flattened square in turn, in July, October and November of the first year.
+  None was left trampled after its month. The wish list wins silver or gold on each of seeds 1 to 24.
+- Good and bad `--seed` options, replaying an unseeded game from its printed number, a real terminal
+  with Ctrl-D, a byte order mark, pasted dashes and spaces, input that's closed or a folder, and output
+  to a full disk. The README's sample is still what the game prints.
+
+For the owner to decide, besides the four points above:
+1. People pick a free bench at random, however far off it is. With `--seed 1`, type `next 12`,
+   `bench n14 u1`, `next` and `follow commuter 106`. They come in at Market Gate, pass the empty bench
+   beside it, and cross the whole park to u1 and back. The day's first lunch went to the far bench on
+   13 of that month's 29 days with lunches. NOTES.md allows it, and `survey` draws those walks, but
+   neither `help` nor README.md tells a player who puts a bench by each gate to expect it.
