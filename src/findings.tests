@@ -144,6 +144,36 @@ test "a bench that's hedged off isn't counted, and a trampled bed isn't named" {
   expect play.answer("survey").ends_with("\nBenches in reach: 0, for up to 4 lunches a day.")
 }
 
+test "beds that only people at lunch would pass are named" {
+  var play = after(["bench x10", "bed y9 y10 y11 x11"])
+  expect under_map(play.answer("survey")) == """
+    Errand 5: the long way round 2 of 4.
+    Benches in reach: 1, for up to 4 lunches a day.
+    Beds that too few would pass: y9 y10 x11 y11.
+    """
+}
+
+test "a bed by a bench isn't named if enough people pass it on other errands" {
+  var play = after(["next 12", "bench n14 x10", "bed y10 o14 b6"])
+  expect under_map(play.answer("survey")) == """
+    No muddy shoes or long ways round.
+    Benches in reach: 2, for up to 4 lunches a day.
+    Beds that too few would pass: y10.
+    """
+}
+
+// One walker passes on errand 1, of 7 people, and one on errand 2, of 5. That makes 1 + 1.
+test "a bed that only the odd walker of a busy errand passes is named" {
+  var play = after(["bed v5"])
+  expect play.answer("survey").ends_with("\nBeds that too few would pass: v5.")
+}
+
+// k9 has 1 for three of errand 3's walkers, and 2 for all of errand 7's.
+test "a bed with just three passers-by isn't named" {
+  var play = after(["bed k9 f12 t9 b6"])
+  expect not play.answer("survey").contains("\nBeds that ")
+}
+
 // The rest is a plain model of a survey. It really sends each errand's walkers, for a day in a copy
 // of the park.
 data Rehearsal { number: Int, errand: Errand, day: Day, walked: Set<Square> }
