@@ -236,9 +236,16 @@ fn model_beds(map: Str, runs: [Rehearsal]) -> List<Text> {
   var trodden = "", unadmired = "", lines = List<Text>()
   for bed, symbol in symbols_in(map) {
     if symbol != "**" { continue }
-    passing = runs.filter(run => run.walked.any(square => grid.are_neighbors(square, bed)))
+    var count = 0
+    for run in runs {
+      if run.errand.stops.has(:seat) { continue }
+      walks = run.day.visits.map(visit => visit.legs.flat_map(leg => leg))
+      passing = walks.count(walk => walk.any(square => grid.are_neighbors(square, bed)))
+      count += run.errand.weekday * passing / 4
+    }
+
     if runs.any(run => run.walked.has(bed)) { trodden += " {grid.name_of(bed)}" }
-    if passing.sum(run => run.errand.weekday) < 3 { unadmired += " {grid.name_of(bed)}" }
+    if count < 3 { unadmired += " {grid.name_of(bed)}" }
   }
 
   if trodden != "" { lines.push("Beds that would be trodden:{trodden}.") }

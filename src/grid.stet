@@ -16,6 +16,8 @@ pub fn square_at(column: Int, row: Int) -> Square? {
 
 // The squares that pass a test, in reading order.
 pub fn squares_where(passes: fn(Square) -> Bool) -> List<Square> {
+  claim every square in 0..area { result.has(square) == passes(square) }
+
   var found = List<Square>()
   for square in 0..area {
     if passes(square) { found.push(square) }

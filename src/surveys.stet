@@ -114,7 +114,27 @@ pub fn Survey.trodden_beds(self) -> List<Square> {
   grid.squares_where(bed => @ground.surfaces[bed] == :flowers and @crosses(bed))
 }
 
+spec fn steps_beside(walk: Visit, bed: Square) -> Bool {
+  any leg in walk.legs {
+    any step in leg {
+      across = (grid.column_of(step) - grid.column_of(bed)).abs()
+      down = (grid.row_of(step) - grid.row_of(bed)).abs()
+      max(across, down) == 1
+    }
+  }
+}
+
+// Lunches count for nothing, and each other walker for a quarter of their errand's people.
+spec fn Trial.people_beside(self, bed: Square) -> Int {
+  if @errand.stops.has(:seat) { return 0 }
+  @errand.weekday * @walks.count(walk => steps_beside(walk, bed)) / 4
+}
+
 pub fn Survey.unadmired_beds(self) -> List<Square> {
+  claim every bed, surface in @ground.surfaces {
+    result.has(bed) == (surface == :flowers and @trials.sum(trial => trial.people_beside(bed)) < 3)
+  }
+
   grid.squares_where(
     bed => @ground.surfaces[bed] == :flowers and @passers_by(bed) < judging.admirers_needed
   )
@@ -122,6 +142,8 @@ pub fn Survey.unadmired_beds(self) -> List<Square> {
 
 // An errand's weekday people all count, once, if any of its walks goes right beside the bed.
 fn Survey.passers_by(self, bed: Square) -> Int {
+  claim result == @trials.sum(trial => trial.people_beside(bed))
+
   @trials.sum(trial => if trial.walks.any(walk => walk.passes(bed)) {
     Int(trial.errand.weekday)
   } else {

@@ -1,6 +1,7 @@
 import random
 import ./game { Game }
 import ./helpers { at, park_with, squares }
+import ./plan
 import ./works { Item }
 
 fn sent_on(errand: Errand, layout: Layout, wetness: Wetness) -> List<Outing> {
@@ -80,4 +81,34 @@ test "a bed that's only crossed at weekends is both trodden and passed by too fe
   weekend_trip = errands.errand(:child, [:terrace, :fountain], weekday: 0, weekend: 4)
   survey = dry_survey(Layout.of(park_with(:bed, "f6 f7 f8")), [weekend_trip])
   expect survey.trodden_beds() == [at("f7")] and survey.unadmired_beds() == squares("f6 f7 f8")
+}
+
+// This knows nothing of how a survey counts. A bed at the limit is admired on about half such days.
+test "a bed that isn't named is admired on at least a quarter of real dry weekdays" (seed: u32) {
+  set_time_limit(120s)
+  var rng = random.new(seed), features = plan.original
+  lawn = grid.squares_where(square => features[square] == :lawn)
+  plots = rng.sample(lawn, 60)
+  benches = rng.below(3)
+  for i, square in plots {
+    features[square] = if i < benches { :bench } else { :bed }
+  }
+
+  layout = Layout.of(features)
+  listed = town.Town(edit rng).errands_in(rng.between(1, game.years))
+  survey = dry_survey(layout, listed)
+  named = survey.unadmired_beds()
+  trusted = plots[benches..].filter(bed => not named.has(bed))
+  expect not trusted.is_empty()
+
+  weather = calendar.Weather { is_raining: false, wetness: :dry }
+  days = List.filled_by(60, _ => {
+    outings = errands.outings_of_day(listed, layout, weather, false, edit rng)
+    park.visits_of(outings, layout, survey.ground)
+  })
+
+  for bed in trusted {
+    admirers = days.map(visits => visits.count(visit => visit.passes(bed)))
+    expect admirers.count(people => people >= judging.admirers_needed) >= 15
+  }
 }
