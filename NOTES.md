@@ -25,6 +25,8 @@
 11. After a plain `undo`, the game goes on exactly as if I'd placed and lifted nothing since the month
     began.
 12. `undo` never changes the wear or the date, and `undo SQUARES` changes no square that I didn't name.
+13. Plain `survey` says that too few would pass exactly those beds in flower whose count of passers-by,
+    as below, is under 3.
 
 ## Other rules that a player would notice
 - A year runs from July to June, and the judges give trial marks each June before the last.
@@ -81,8 +83,10 @@
   that counts them and names every muddy square that they cross, including a muddy `xx`.
 - Only plain `survey` tells of benches and beds. Lunches are the open lunch errands' people on a
   weekday or a weekend day, whichever is more. Only beds in flower are named. One is trodden if any
-  walk crosses it. Too few pass it if the errands with a walk on one of its eight neighbors have under
-  3 weekday people between them. A bed can be on both lists.
+  walk crosses it, even a lunch walk. A bed can be on both lists.
+- To count a bed's passers-by, a survey takes each open errand but a lunch. It multiplies the errand's
+  weekday people by how many of its four walkers step on any of the bed's eight neighbors, divides by
+  4 and rounds down. Then it adds those up. A walker counts once, however often they pass.
 - A survey's lists name each square once, row by row from the top, left to right.
 - Orders may be in either case, and `undo`, `next`, `map`, `paths`, `follow`, `survey`, `errands`,
   `judges` and `quit` may be cut to their first letter. Blank lines are ignored, and the end of input

@@ -61,8 +61,10 @@ each manners, on each of this month's errands, or on the one whose number you gi
 July's. Its map has `+` where they only walk since this month's orders, `-` where they only walked
 before them, and `@` where they walk either way. Under it are the errands that would meet mud, and
 where, or go the long way round. Plain `survey` also counts the benches within reach, and names the
-beds that would be trodden, or that too few would pass on a weekday. Picnics on the lawn are left out.
-A survey is of the park as it stands, so real walks drift from it as the month wears the ground.
+beds that would be trodden, or that too few would pass. That last line is an estimate for a dry
+weekday without lunches, so a bed near the limit of three people can do better or worse with the
+judges. Picnics on the lawn are left out of every survey. A survey is of the park as it stands, so
+real walks drift from it as the month wears the ground.
 
 `undo`, or `u`, drops a plan, and `undo m13` drops just that part of it. It never reaches back past a
 `next`, and can't itself be undone. Plain `undo` is never refused before the competition. Undoing only
@@ -117,7 +119,11 @@ people or errands to show, and printing the answer are only tested.
   real visitors would find with that layout, wear and wetness. Each errand but a lunch sends one walker
   of each manners. The map compares two surveys, and has `@` just where both walk, `+` where only the
   later does, and `-` where only the earlier does. That the earlier one is of the park as the month
-  began is only tested, as are the walkers' stops, lunches and all that's under the map.
+  began is only tested, as are the walkers' stops, lunches and what's under the map, apart from the
+  next rule.
+- **Beds that too few would pass.** The beds picked for that line are exactly those in flower with a
+  count under 3. Each surveyed errand but a lunch adds a quarter of its weekday people for each walker
+  who steps on any of the bed's eight neighbors, rounded down errand by errand.
 
 The compiler also checks that the code that answers orders can't read a clock, a file or anything
 else outside it, so a game depends only on its seed and its orders.
@@ -127,6 +133,8 @@ else outside it, so a game depends only on its seed and its orders.
   visitors. The maps are read back, and every square is compared with a model.
 - What's printed for `survey`. Through two and a half years of random orders, its map and the lines
   under it are compared with a model that really sends the walkers.
+- That a bed which a survey passes is admired on at least a quarter of dry weekdays, while the ground
+  stays as it was surveyed. Real crowds are sent through random parks for this.
 - What's printed for `undo`. Through three months of random work, its reply and the shed are compared
   with a model.
 - That an errand keeps its number all game.

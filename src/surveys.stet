@@ -124,7 +124,6 @@ spec fn steps_beside(walk: Visit, bed: Square) -> Bool {
   }
 }
 
-// Lunches count for nothing, and each other walker for a quarter of their errand's people.
 spec fn Trial.people_beside(self, bed: Square) -> Int {
   if @errand.stops.has(:seat) { return 0 }
   @errand.weekday * @walks.count(walk => steps_beside(walk, bed)) / 4
@@ -140,13 +139,17 @@ pub fn Survey.unadmired_beds(self) -> List<Square> {
   )
 }
 
-// An errand's weekday people all count, once, if any of its walks goes right beside the bed.
+// Each walker stands for an equal share of their errand's weekday people. Lunches are left out,
+// since a bench seats just one person a day, and only when it's dry.
 fn Survey.passers_by(self, bed: Square) -> Int {
   claim result == @trials.sum(trial => trial.people_beside(bed))
 
-  @trials.sum(trial => if trial.walks.any(walk => walk.passes(bed)) {
-    Int(trial.errand.weekday)
-  } else {
-    0
-  })
+  var count = 0
+  for trial in @trials {
+    if trial.errand.is_lunch() { continue }
+    walkers = trial.walks.count(walk => walk.passes(bed))
+    count += trial.errand.weekday * walkers / Manners.all.size
+  }
+
+  count
 }

@@ -83,6 +83,14 @@ test "a bed that's only crossed at weekends is both trodden and passed by too fe
   expect survey.trodden_beds() == [at("f7")] and survey.unadmired_beds() == squares("f6 f7 f8")
 }
 
+test "people at lunch tread beds, but never count as passing them" {
+  var features = park_with(:bed, "n13 n14 o13")
+  features[at("o14")] = :bench
+  survey = dry_survey(Layout.of(features), [errands.lunch(:market, weekday: 40, weekend: 40)])
+  expect survey.trodden_beds() == [at("n14")]
+  expect survey.unadmired_beds() == squares("n13 o13 n14")
+}
+
 // This knows nothing of how a survey counts. A bed at the limit is admired on about half such days.
 test "a bed that isn't named is admired on at least a quarter of real dry weekdays" (seed: u32) {
   set_time_limit(120s)
