@@ -422,6 +422,19 @@ fn Session.shown_on(edit self, names: Str) -> Text {
   helpers.squares(names).map(square => shown[square]).join("")
 }
 
+const quit_in_full = "Type quit in full to end the game. Nothing is saved."
+
+test "a stray q changes nothing, and says how to quit" {
+  var play = after(["next 3", "pave b2"])
+  for line in ["q", "Q"] {
+    expect play.answer(line) == quit_in_full and not play.has_quit
+  }
+
+  expect play.prompt().starts_with("-- October, year 1 of 5")
+  expect play.answer("undo") == "Put back 1 square."
+  expect play.answer("q 6") == "I don't follow that. Type help for the orders."
+}
+
 test "help lists undo" {
   var play = after([])
   expect play.answer("help").contains("\nundo [SQUARES] ")

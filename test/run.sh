@@ -62,3 +62,12 @@ The competition is over.
 The competition is over.
 Squares run from a1 to z14. Name them as in f7 or f7-k7." ]
 tail -n 22 undone | grep -qF ' 2 |&&[]::'
+
+# Even after the competition, only quit in full ends the game, and it does so at once.
+printf 'next 60\nq\nQUIT\nmap\n' | "$PROGRAM" --seed 1 > ended
+[ "$(tail -n 5 ended)" = "\
+-- The five years are up --
+Type quit in full to end the game. Nothing is saved.
+
+-- The five years are up --
+You hang up the keys." ]
