@@ -29,6 +29,9 @@ pub type Selection = all_open | of_kind(Kind) | numbered(digits: Text)
 pub data Unclear { message: Text }
 
 pub fn parse(line: Str) -> Command {
+  // A crash would end the game as surely as quitting.
+  claim never panics
+
   lowered = line.lower_ascii()
   words = lowered.words().list()
   match words[..] {

@@ -11,6 +11,12 @@ data Options {
 Options is cli.Cli { seed as "--seed N" }
 
 fn play(seed: u64) {
+  // The game only stops at the end of the input, or when it's told to in full.
+  claim if succeeds {
+    last io.Reader.read_line returned none
+      or (last Session.answer(line: typed) returned _ and session.is_quit_in_full(typed))
+  }
+
   var game = Session(seed), input = io.stdin()
   Console.print("{game.opening()}\nThis is game {seed}.")
   while not game.has_quit {

@@ -21,7 +21,14 @@ pub fn Session.prompt(self) -> Text uses nothing {
   "-- {reports.date(@game.turn)} of {game.years} -- Shed: {reports.shed(@game)} --"
 }
 
+// The line's only word is quit, in either case.
+pub spec fn is_quit_in_full(line: Str) -> Bool { line.lower_ascii().words().list() == ["quit"] }
+
 pub fn Session.answer(edit self, line: Str) -> Text uses nothing {
+  // Nothing is saved, so no slip of the hand may end the game.
+  claim @has_quit == (old @has_quit or is_quit_in_full(line))
+  claim if line.lower_ascii().words().list() == ["q"] { identical(self, old self) }
+
   @obey(commands.parse(line)) catch Unclear { message } { message }
 }
 
@@ -32,6 +39,7 @@ fn Session.obey(edit self, command: Command) -> Text {
   }
 
   claim if command is :survey(_, _) { identical(self, old self) }
+  claim @has_quit == (old @has_quit or command is :quit)
   claim @game.turn
     == if command is :next(count) {
       min(old @game.turn + count, game.months)
