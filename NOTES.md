@@ -27,6 +27,7 @@
 12. `undo` never changes the wear or the date, and `undo SQUARES` changes no square that I didn't name.
 13. Plain `survey` says that too few would pass exactly those beds in flower whose count of passers-by,
     as below, is under 3.
+14. No line that I type makes the program quit, except `quit` in full.
 
 ## Other rules that a player would notice
 - A year runs from July to June, and the judges give trial marks each June before the last.
@@ -88,6 +89,8 @@
   weekday people by how many of its four walkers step on any of the bed's eight neighbors, divides by
   4 and rounds down. Then it adds those up. A walker counts once, however often they pass.
 - A survey's lists name each square once, row by row from the top, left to right.
-- Orders may be in either case, and `undo`, `next`, `map`, `paths`, `follow`, `survey`, `errands`,
-  `judges` and `quit` may be cut to their first letter. Blank lines are ignored, and the end of input
-  ends the game.
+- Orders may be in either case, and `undo`, `next`, `map`, `paths`, `follow`, `survey`, `errands`
+  and `judges` may be cut to their first letter. Blank lines are ignored, and the end of input ends
+  the game.
+- `q` alone, at any time, changes nothing and gets just "Type quit in full to end the game. Nothing is
+  saved."

@@ -49,7 +49,7 @@ That game's fourth month goes like this:
 | `survey`, `survey wet joggers`, `survey 4` | Maps where people would walk on dry or soaked ground: everyone, one kind or one errand |
 | `errands` | Lists by number who is going where, and what the town opens next July |
 | `judges` | Gives today's marks, once a month has passed, and says what they're for |
-| `help`, `quit` | Lists the orders, or ends the game |
+| `help`, `quit` | Lists the orders, or ends the game. `quit` has to be typed in full |
 
 Commuters like paving, joggers like bare earth, and children like mud and hardly notice flowers.
 Some of each mind the sign more than others. Watch where they go before you spend your slabs, and
@@ -75,8 +75,9 @@ The judges give 40 marks for the lawn, 20 for flowers that people pass, and 40 f
 nothing to complain of. Gold takes 80.
 
 ## What's proved
-The rules below are proved, with one gap that they all share. Reading what you type, picking the days,
-people or errands to show, and printing the answer are only tested.
+The rules below are proved, with one gap that they all share. Reading what you type, beyond what
+Quitting says, is only tested. So are picking the days, people or errands to show, and printing the
+answer.
 
 - **Wear.** A square only gets more worn on a day when somebody's route crosses it, and unworn ground
   never looks worn. Each day the grass grows, and then every step on lawn or a bed adds wear, until the
@@ -109,6 +110,9 @@ people or errands to show, and printing the answer are only tested.
 - **Time.** The game ends after exactly five years of 365 days, and nothing changes the park after
   that. `next N` passes N months, or as many as are left. The judges never inspect a park that hasn't
   opened.
+- **Quitting.** Unless the program crashes or its input or output fails, it only stops at the end of
+  the input, or on a line whose only word is `quit`, in either case. `q` alone changes nothing. Making
+  sense of a line never crashes, unless memory runs out. That answering one doesn't is only tested.
 - **No month gets stuck.** However you lay out the park, working out a month's weather, walks and wear
   always finishes without a crash, unless memory runs out. This doesn't cover judging or printing.
 - **Maps.** `paths` counts exactly how many people crossed each square, and marks just the squares that
@@ -147,6 +151,6 @@ else outside it, so a game depends only on its seed and its orders.
   can be won. Scripts play whole games for these.
 
 ## What's checked at run time
-That the park as it's first drawn is connected is checked as each game starts. The code that reads
-orders, surveys, judges and prints keeps its checks on sums and indexes, on what a lawn can look like,
+That the park as it's first drawn is connected is checked as each game starts. The code that
+surveys, judges and prints keeps its checks on sums and indexes, on what a lawn can look like,
 and that a surveyed lunch has a bench.

@@ -61,7 +61,8 @@ pub fn parse(line: Str) -> Command {
     ["errands" | "e"] => :errands
     ["judges" | "j"] => :judges
     ["help" | "?"] => :help
-    ["quit" | "q"] => :quit
+    ["quit"] => :quit
+    ["q"] => fail Unclear { message: "Type quit in full to end the game. Nothing is saved." }
     else => fail Unclear { message: "I don't follow that. Type help for the orders." }
   }
 }

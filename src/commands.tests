@@ -19,7 +19,7 @@ test parse {
   "p"                => :paths(none, :last_month)
   "e"                => :errands
   "j"                => :judges
-  "q"                => :quit
+  " Quit "           => :quit
   "help"             => :help
   "survey"           => :survey(:dry, :all_open)
   "s wet"            => :survey(:soaked, :all_open)
@@ -40,6 +40,8 @@ test "a line that's not an order is refused" {
       "next -1",
       "next soon",
       "next 1 2",
+      "q",
+      "qui",
       "quit now",
       "paths dogs",
       "follow",
