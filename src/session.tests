@@ -43,6 +43,16 @@ test "help lists the survey, and says when beds turn grown-ups aside" {
   expect help.contains(" which grown-ups walk around only while they're in flower ")
 }
 
+test "help says how people pick a bench, and they do pass a nearer one" {
+  var play = after(["next 12", "bench n14 u1", "next"])
+  expect play.answer("follow commuter 106").lines()[1]
+    == "Market Gate > the bench at u1 > Market Gate"
+  help = play.answer("help").words().list().join(" ")
+  expect help.contains(
+    " A bench seats one person a day, and people pick any free one within reach, however far off. "
+  )
+}
+
 test "there are paths to see once a month has gone by" {
   var play = Session(1)
   expect play.answer("paths all").starts_with("Nobody has come yet.")
