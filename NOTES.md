@@ -56,8 +56,8 @@
   If it's short of several things, the reply names the first in the shed's order.
 - `undo` works before the first month. After the last it gets "The competition is over.", unless its
   squares are badly written, which is told first, as for `lift`.
-- People only eat out when the ground is dry. Each picks a free bench that they can reach, or else a
-  spot on the lawn. A bench seats one person a day.
+- People only eat out when the ground is dry. Each picks any free bench within reach, however far off,
+  or else a spot on the lawn. A bench seats one person a day.
 - Rain keeps about half the joggers and children at home. The keeper's work never changes who comes.
 - Each July after the first, the town opens something that adds errands. The seed decides the order.
 - Grown-ups complain of stepping in mud, and of finding no bench. Commuters and children complain of

@@ -56,6 +56,9 @@ Some of each mind the sign more than others. Watch where they go before you spen
 remember that the last keeper's paths can be lifted. A bed on thin or bare lawn is trampled from the
 start and turns nobody aside, so the game warns you when you plant one.
 
+A bench seats one person a day, and people pick any free one within reach, however far off. So they
+may pass an empty bench at their own gate, and cross the park to another.
+
 `survey`, or `s`, tries a plan before you spend a month on it. It sends four imagined walkers, one of
 each manners, on each of this month's errands, or on the one whose number you give, which may be next
 July's. Its map has `+` where they only walk since this month's orders, `-` where they only walked

@@ -18,6 +18,12 @@ test "each bench seats one, and the rest sit on the lawn" (seed: u32) {
   expect taken[2..].all(seat => layout.features[seat] == :lawn)
 }
 
+test "the day's first lunch may be at any free bench, however far off" {
+  layout = Layout.of(park_with(:bench, "b2 u1 x10 n14"))
+  firsts = List.filled_by(40, seed => seats(layout, fine, u32(seed))[0])
+  expect Set.of(firsts) == Set.of(layout.reachable(:bench))
+}
+
 test "nobody makes for a bench or lawn that's hedged off" (seed: u32) {
   var features = park_with(:hedge, "c2 b3 a4")
   features[at("b2")] = :bench

@@ -26,7 +26,9 @@ pub const welcome = """
 pub const help = """
   pave SQUARES        lay slabs, which never wear
   hedge SQUARES       plant hedges, which nobody can cross
-  bench SQUARES       set benches, which keep picnickers off the lawn
+  bench SQUARES       set benches, which keep picnickers off the lawn. A bench
+                      seats one person a day, and people pick any free one
+                      within reach, however far off.
   bed SQUARES         plant flower beds, which grown-ups walk around only while
                       they're in flower
   lift SQUARES        put things back in the shed, to use again
