@@ -62,12 +62,15 @@ may pass an empty bench at their own gate, and cross the park to another.
 `survey`, or `s`, tries a plan before you spend a month on it. It sends four imagined walkers, one of
 each manners, on each of this month's errands, or on the one whose number you give, which may be next
 July's. Its map has `+` where they only walk since this month's orders, `-` where they only walked
-before them, and `@` where they walk either way. Under it are the errands that would meet mud, and
-where, or go the long way round. Plain `survey` also counts the benches within reach, and names the
-beds that would be trodden, or that too few would pass. That last line is an estimate for a dry
-weekday without lunches, so a bed near the limit of three people can do better or worse with the
-judges. Picnics on the lawn are left out of every survey. A survey is of the park as it stands, so
-real walks drift from it as the month wears the ground.
+before them, and `@` where they walk either way. Under it is a list of complaints: the errands whose
+walkers would complain of mud, and where, or of the long way round. Children never mind mud, nor
+joggers a long way round, so the map can show either without a line under it. A survey is of the park
+as it stands, so real walks drift from it as the month wears the ground. Picnics on the lawn are left
+out.
+
+Plain `survey` also counts the benches within reach, and names the beds that would be trodden, or that
+too few would pass. That last line is an estimate for a dry weekday without lunches, so a bed near the
+limit of three people can do better or worse with the judges.
 
 `undo`, or `u`, drops a plan, and `undo m13` drops just that part of it. It never reaches back past a
 `next`, and can't itself be undone. Plain `undo` is never refused before the competition. Undoing only
