@@ -1,12 +1,7 @@
 # Notes
 
 ## Open questions
-- Is refusing right when `undo SQUARES` can't be done? The ticket gives each square whatever it had,
-  but that can take a slab that's now laid elsewhere (`lift m8`, `pave b3-h3`, `undo m8`), or bring
-  back a hedge that now shuts a gate in. Rules 3 and 5 come first, and rule 12 forbids making room on
-  other squares. So it's refused whole, in the same words as any other order.
-- Should `undo` warn of a trampled bed that it puts back? It doesn't, since that bed was there as the
-  month began, and so isn't being planted (rule 8).
+None.
 
 ## Rules that must always hold
 1. The lawn only wears where someone really walked, and every step on it wears it.
@@ -53,7 +48,9 @@
 - `undo` counts each square that it changes, once, and says nothing of the others. With none to put
   back, it says "Nothing to undo." This month's delivery stays in the shed.
 - `undo SQUARES` is judged by the park that it would leave, so one named square can supply another.
-  If it's short of several things, the reply names the first in the shed's order.
+  It's refused whole if that would leave the shed short or cut a place off. If it's short of several
+  things, the reply names the first in the shed's order.
+- Putting back a trampled bed gives no warning, since it isn't being planted.
 - `undo` works before the first month. After the last it gets "The competition is over.", unless its
   squares are badly written, which is told first, as for `lift`.
 - People only eat out when the ground is dry. Each picks any free bench within reach, however far off,
