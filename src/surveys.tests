@@ -110,13 +110,13 @@ test "a bed that isn't named is admired on at least a quarter of real dry weekda
   expect not trusted.is_empty()
 
   weather = calendar.Weather { is_raining: false, wetness: :dry }
-  days = List.filled_by(60, _ => {
+  days = List.filled_by(120, _ => {
     outings = errands.outings_of_day(listed, layout, weather, false, edit rng)
     park.visits_of(outings, layout, survey.ground)
   })
 
   for bed in trusted {
     admirers = days.map(visits => visits.count(visit => visit.passes(bed)))
-    expect admirers.count(people => people >= judging.admirers_needed) >= 15
+    expect admirers.count(people => people >= judging.admirers_needed) >= days.size / 4
   }
 }
