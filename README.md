@@ -116,9 +116,10 @@ answer.
 - **Time.** The game ends after exactly five years of 365 days, and nothing changes the park after
   that. `next N` passes N months, or as many as are left. The judges never inspect a park that hasn't
   opened.
-- **Quitting.** Unless the program crashes or its input or output fails, it only stops at the end of
-  the input, or on a line whose only word is `quit`, in either case. `q` alone changes nothing. Making
-  sense of a line never crashes, unless memory runs out. That answering one doesn't is only tested.
+- **Quitting.** Unless the program crashes or its input or output fails, a game only stops at the end
+  of the input, or on a line whose only word is `quit`, in either case. `q` alone changes nothing.
+  Making sense of a line never crashes, unless memory runs out. That answering it never does is only
+  tested.
 - **No month gets stuck.** However you lay out the park, working out a month's weather, walks and wear
   always finishes without a crash, unless memory runs out. This doesn't cover judging or printing.
 - **Maps.** `paths` counts exactly how many people crossed each square, and marks just the squares that
@@ -129,8 +130,8 @@ answer.
   real visitors would find with that layout, wear and wetness. Each errand but a lunch sends one walker
   of each manners. The map compares two surveys, and has `@` just where both walk, `+` where only the
   later does, and `-` where only the earlier does. That the earlier one is of the park as the month
-  began is only tested, as are the walkers' stops, lunches and what's under the map, apart from the
-  next rule.
+  began is only tested, as are the walkers' stops, lunches, and all that's under the map but the next
+  rule.
 - **Beds that too few would pass.** The beds picked for that line are exactly those in flower with a
   count under 3. Each surveyed errand but a lunch adds a quarter of its weekday people for each walker
   who steps on any of the bed's eight neighbors, rounded down errand by errand.
