@@ -47,6 +47,26 @@ test "a survey marks the squares that an errand's walkers cross" {
   expect under_map(shown) == "No muddy shoes or long ways round."
 }
 
+test "a survey's key gives its marks, and then every symbol of the ground" {
+  var play = after([])
+  expect helpers.key_in(play.answer("survey 7")) == """
+    @  walked either way
+    +  only since orders
+    -  only before them
+    .  grass
+    ,, flattened
+    :: thin
+    == bare
+    %% mud
+    [] paving
+    ## hedge
+    TT bench
+    ** flowers
+    xx trampled bed
+    && tree  ~~ pond
+    """
+}
+
 test "any errand on the list can be surveyed, even next July's, and no other" {
   var play = after([])
   expect marks_in(play.answer("survey 12")) == marks(both: "d2 c3 d3 b4 d4 b5 d5 b6 d6 b7 c7")

@@ -13,16 +13,26 @@ pub fn park_with(feature: Feature, names: Str) -> Features {
   features
 }
 
+fn rows_in(printed: Str) -> List<Text> {
+  List.filled_by(14, row => {
+    start = "{row + 1} |".pad_start(4)
+    printed.lines().first_where(line => line.starts_with(start)) else panic("no such row")
+  })
+}
+
 // Reads a printed map back, as the two characters on each square.
 pub fn symbols_in(printed: Str) -> List<Text> {
   var symbols = List<Text>()
-  for row in 1..=14 {
-    start = "{row} |".pad_start(4)
-    line = printed.lines().first_where(line => line.starts_with(start)) else panic("no such row")
+  for line in rows_in(printed) {
     for column in 0..26 { symbols.push(line[4 + 2 * column..6 + 2 * column]) }
   }
 
   symbols
+}
+
+// What's printed beside a map, from its first row down to the last that has anything.
+pub fn key_in(printed: Str) -> Text {
+  rows_in(printed).map(line => line[57..].trim_prefix("  ")).join("\n").trim_end()
 }
 
 // A plain model of the rule about fencing, which floods the park from School Gate. It needs no

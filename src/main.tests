@@ -29,3 +29,11 @@ test "a bad option exits with 2, and a bad line is only refused" with scenarios 
     expect result.exit_code == 0 and result.stdout.count("I don't follow that.") == 1
   })
 }
+
+test "a blank line gets no reply, and then the prompt again" with scenarios {
+  with_program(() => {
+    prompt = "\n-- July, year 1 of 5 -- Shed: 6 slabs, 6 hedges, 1 bench, 4 beds --\n"
+    result = run_command("--seed 1", input: "\n   \n")
+    expect result.stdout.ends_with("This is game 1.\n{prompt.repeat(3)}")
+  })
+}

@@ -36,6 +36,34 @@ test "any line gets an answer" (verb: u8, rest: Text) {
   expect not play.answer(verbs[Int(verb) % verbs.size] + rest).is_empty()
 }
 
+test "an unclear line gets just its reply, and changes nothing" {
+  needs_a_number = "That needs a number from 1 up, as in: next 3, or follow child 20"
+  (line, reply) = each(
+    ("follow", "Say who, as in: follow jogger"),
+    ("next 0", needs_a_number),
+    ("next 99999999999999999999", needs_a_number),
+    ("paths dogs", "The visitors are commuters, joggers and children."),
+    ("survey 0", "That needs an errand's number, from 1 up, as in: survey 3"),
+    ("survey 0013", "There's no errand 13. Type errands for the list."),
+    ("pave", "Say which squares, as in f7 or f7-k7."),
+  )
+  var play = Session(1), fresh = Session(1)
+  expect play.answer(line) == reply and not play.has_quit
+  expect play.prompt() == fresh.prompt() and play.answer("next") == fresh.answer("next")
+}
+
+test "an order that passes over all of its squares costs nothing" {
+  var play = Session(1)
+  expect play.answer("pave a1 m7")
+    == "Changed 0 squares. Passed over a1 m7: gates, landmarks, trees and the pond stay."
+  expect play.shed() == [6, 6, 1, 4]
+}
+
+test "a question mark asks for help" {
+  var play = Session(1)
+  expect play.answer("?") == play.answer("help")
+}
+
 test "help lists the survey, and says when beds turn grown-ups aside" {
   var play = Session(1)
   help = play.answer("help").words().list().join(" ")
@@ -59,6 +87,23 @@ test "there are paths to see once a month has gone by" {
   _ = play.answer("next")
   expect play.answer("paths children").starts_with("Where children walked in July, year 1:")
   expect play.answer("paths").cut('\n').1 == play.answer("paths all").cut('\n').1
+}
+
+test "paths draws past walks over today's layout, beside its own key" {
+  var play = after(["next", "hedge h4", "bench i7"])
+  shown = play.answer("paths children")
+  symbols = symbols_in(shown)
+  expect helpers.squares("h4 i7 b7 m7").map(square => symbols[square]) == ["3#", "1T", "']", "Fo"]
+  expect helpers.key_in(shown) == """
+    People a day:
+    .   nobody
+    '   under one
+    1-9 so many
+    +   ten or more
+
+    3]  on paving
+    3*  in a flower bed
+    """
 }
 
 test "a visitor is followed over the ground as they found it" {

@@ -28,3 +28,20 @@ Type quit in full to end the game. Nothing is saved.
 
 -- The five years are up --
 You hang up the keys." ]
+
+# Asking for more months than are left passes just those, and the last one's visitors can be followed.
+printf 'next 58\nnext 5\nfollow jogger 999\nfollow jogger\n' | "$PROGRAM" --seed 1 > overshot
+sed -n '/^-- May, year 5/,/^-- The five years/p' overshot > last_months
+[ "$(grep 'rainy day' last_months | cut -d : -f 1)" = "\
+May, year 5
+June, year 5" ]
+[ "$(grep -c '^ 1 |' last_months)" = 1 ]
+grep -qxF '  Total     6/100' last_months
+sed '1,/^-- The five years/d' overshot > followed
+[ "$(sed -n '1p; 4p' followed)" = "\
+Only 135 joggers came last month.
+1 June, year 5: a polite jogger (@) on dry ground." ]
+[ "$(tail -n 3 followed)" = "\
+Effort: paving 21, bare 22, thin 26, flattened 31, grass 38, mud 66, flowers 160.
+
+-- The five years are up --" ]

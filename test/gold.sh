@@ -1,21 +1,10 @@
 #!/bin/sh
-# Shows that the gold medal can be won. Each month this keeper tries every job on a wish list, and
-# the jobs that the shed can't supply yet are refused.
+# Shows that the gold medal can be won.
 set -e
 
-slabs='q6 r5 s4 t3 u2 f2 g3 h4 i5 j6 q8 r9 s10 q5 l10 k11 e13 f13 g13 h13 i13 h8 i9 i10 i11 s11
-  r12 q13 n13 o13 p13'
-hedges='a6 a8 y6 s6 n9 o6 j9 l12 n11 l13 j10 p6'
-benches='n12 n14 u1 l14 w1'
-beds='c6 d6 e6 f6 u8 v8 w8 x8 y8 c8 d8 e8 f8 u6 v6 w6 t6 t8 b6 b8'
+. "$(dirname "$0")/wish_list.sh"
 
-for _ in $(seq 60); do
-  printf 'pave %s\n' $slabs
-  printf 'hedge %s\n' $hedges
-  printf 'bench %s\n' $benches
-  printf 'bed %s\n' $beds
-  echo next
-done | "$PROGRAM" --seed 2 > out
+follow_wish_list 60 | "$PROGRAM" --seed 2 > out
 
 tail -n 9 out
 grep -qF 'A gold medal!' out
