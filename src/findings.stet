@@ -18,7 +18,7 @@ pub fn report(state: Game, wetness: Wetness, selection: Selection) -> Text {
   }
 
   now = Survey.of(state.park.layout, state.park.turf, wetness, chosen)
-  earlier = Survey.of(state.layout_as_month_began(), state.park.turf, wetness, chosen)
+  earlier = Survey.of(state.layout_as_month_began, state.park.turf, wetness, chosen)
   title = "Where people would walk on {wetness.name} ground:"
   var parts: List<Text> = [title, maps.survey_map(now, earlier), complaints(now)]
   if wetness == :dry and selection == :all_open { parts.push(benches_and_beds(now)) }

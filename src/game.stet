@@ -36,8 +36,17 @@ proof fn month_adds_its_days(turn: Turn) {
   claim days_before(turn + 1) == days_before(turn) + month_of(turn).days
 }
 
+// Gates, landmarks, trees and the pond are where they were drawn.
+spec fn keeps_fixtures(laid_out: Layout) -> Bool {
+  every square, drawn in plan.original {
+    if drawn is :tree | :pond | :place(_) { laid_out.features[square] == drawn }
+  }
+}
+
 pub type Game {
   pub readonly park: Park,
+  // The wear was the same then as it is now, so this is all that an undo has to put back.
+  pub readonly layout_as_month_began: Layout,
   pub readonly turn: Turn,
   pub readonly weather: Weather,
   pub readonly town: Town,
@@ -51,27 +60,29 @@ pub type Game {
     @stock.owns(item)
       == works.count_placed(plan.original, item) + item.spare + delivered(item, @turn)
   }
-  // Gates, landmarks, trees and the pond stay where they were drawn.
-  claim every square, drawn in plan.original {
-    if drawn is :tree | :pond | :place(_) { @park.layout.features[square] == drawn }
-  }
+  claim keeps_fixtures(@park.layout)
   // The layout that the month began with still keeps those rules, so the keeper can go back to it.
-  claim if @park.diary.last() is some(day) {
-    @stock.covers(day.layout.features) and every square, drawn in plan.original {
-      if drawn is :tree | :pond | :place(_) { day.layout.features[square] == drawn }
-    }
-  }
+  claim @stock.covers(@layout_as_month_began.features) and keeps_fixtures(@layout_as_month_began)
   // The diary has every day of every month so far.
   claim @park.diary.size == days_before(@turn)
 
 pub fn Game.new(seed: u64) -> Game {
-  claim result.layout_as_month_began() == result.park.layout
+  claim result.layout_as_month_began == result.park.layout
 
   weather = Weather { is_raining: false, wetness: :dry }
   fresh = Park()
   var rng = random.new(seed)
   planned = Town(edit rng)
-  Game { park: fresh, turn: 0, weather, town: planned, stock: Stock(fresh.layout.features), rng }
+  stock = Stock(fresh.layout.features)
+  Game {
+    park: fresh,
+    layout_as_month_began: fresh.layout,
+    turn: 0,
+    weather,
+    town: planned,
+    stock,
+    rng,
+  }
 }
 
 pub fn Game.is_over(self) -> Bool {
@@ -86,7 +97,7 @@ pub fn Game.pass_month(edit self) {
   claim never panics
   claim terminates
   claim @turn == old @turn + 1
-  claim @layout_as_month_began() == @park.layout
+  claim @layout_as_month_began == @park.layout
   claim @park.diary.size == old @park.diary.size + month_of(old @turn).days
   claim @park.layout == old @park.layout and (old @park.diary).is_prefix_of(@park.diary)
 
@@ -94,9 +105,6 @@ pub fn Game.pass_month(edit self) {
   to_run = @town.errands_in(year_of(@turn))
   for done in 0..month.days {
     invariant @park.diary.size == old @park.diary.size + done
-    invariant if done > 0 {
-      @park.diary.last() is some(day) and day.layout == @park.layout
-    }
 
     is_weekend = @park.diary.size % 7 >= 5
     @weather = @weather.next_day(month, edit @rng)
@@ -106,6 +114,7 @@ pub fn Game.pass_month(edit self) {
 
   proof month_adds_its_days(@turn)
   @turn += 1
+  @layout_as_month_began = @park.layout
   if @turn < months { @stock.receive(works.delivery(month_of(@turn))) }
 }
 
@@ -117,11 +126,6 @@ pub fn Game.open_errands(self) -> List<Numbered> {
 // The open errands, and then next July's, if that's before the competition.
 pub fn Game.announced_errands(self) -> List<Numbered> {
   @town.numbered_errands_in(min(year_of(@turn) + 1, years))
-}
-
-// The layout before this month's orders. The wear was the same then as it is now.
-pub fn Game.layout_as_month_began(self) -> Layout {
-  @park.diary.last()?.layout else Layout.original()
 }
 
 pub fn Game.in_shed(self, item: Item) -> Int {
@@ -149,7 +153,7 @@ pub fn Game.rearrange(edit self, squares: [Square], item: Item?) {
   // An order that's refused changes nothing, and one that's done changes only the layout.
   claim if fails { identical(self, old self) }
   claim identical(self, Game { ..old self, park: @park })
-  claim @layout_as_month_began() == (old self).layout_as_month_began()
+  claim @layout_as_month_began == (old self).layout_as_month_began
   claim @park.turf == old @park.turf and identical(@park.diary, old @park.diary)
   claim if succeeds {
     works.is_as_ordered(old @park.layout.features, @park.layout.features, squares, item)
@@ -168,12 +172,12 @@ pub fn Game.rearrange(edit self, squares: [Square], item: Item?) {
 pub fn Game.undo(edit self, squares: [Square]) {
   require not @is_over()
   spec before = old @park.layout.features
-  spec began = (old self).layout_as_month_began()
+  spec began = (old self).layout_as_month_began
 
   // An undo that's refused changes nothing, and one that's done changes only the layout.
   claim if fails { identical(self, old self) }
   claim identical(self, Game { ..old self, park: @park })
-  claim @layout_as_month_began() == began
+  claim @layout_as_month_began == began
   claim @park.turf == old @park.turf and identical(@park.diary, old @park.diary)
   claim if succeeds {
     works.is_put_back(before, @park.layout.features, squares, began.features)
@@ -190,7 +194,7 @@ pub fn Game.undo(edit self, squares: [Square]) {
     succeeds and @park.layout == began
   }
 
-  @park.layout = works.restored(@park.layout, @stock, squares, @layout_as_month_began())
+  @park.layout = works.restored(@park.layout, @stock, squares, @layout_as_month_began)
 }
 
 // The days of the month that has just ended. There are none at the start of the game.

@@ -67,7 +67,7 @@ fn Session.obey(edit self, command: Command) -> Text {
         old @game.park.layout.features,
         wanted,
         squares,
-        (old @game).layout_as_month_began().features,
+        (old @game).layout_as_month_began.features,
       ) {
         if (old @game).allows(wanted) {
           @game.park.layout.features == wanted
@@ -80,14 +80,14 @@ fn Session.obey(edit self, command: Command) -> Text {
 
   claim if command is :undo(squares) and not (old @game).is_over() {
     if every square in 0..grid.area { squares.has(square) } {
-      @game.park.layout == (old @game).layout_as_month_began()
+      @game.park.layout == (old @game).layout_as_month_began
     }
   }
 
   // Within a month only the layout changes, so putting that back leaves no trace of the work.
   claim if command is not :next(_) {
     @game.differs_only_in_layout(old @game)
-      and @game.layout_as_month_began() == (old @game).layout_as_month_began()
+      and @game.layout_as_month_began == (old @game).layout_as_month_began
   }
 
   match command {
