@@ -2,11 +2,10 @@
 import ./calendar { Wetness }
 import ./grid { Square }
 import ./visitors { Kind }
-import ./works { Item }
+import ./works { Job }
 
 pub type Command =
-  | rearrange(squares: List<Square>, item: Item?)
-  | undo(squares: List<Square>)
+  | work(job: Job, squares: List<Square>)
   | next(months: Count)
   | map
   | wet_map
@@ -35,13 +34,13 @@ pub fn parse(line: Str) -> Command {
   lowered = line.lower_ascii()
   words = lowered.words().list()
   match words[..] {
-    ["pave", ..] => :rearrange(parse_squares(words[1..]), :slab)
-    ["hedge", ..] => :rearrange(parse_squares(words[1..]), :hedge)
-    ["bench", ..] => :rearrange(parse_squares(words[1..]), :bench)
-    ["bed", ..] => :rearrange(parse_squares(words[1..]), :bed)
-    ["lift", ..] => :rearrange(parse_squares(words[1..]), none)
-    ["undo" | "u"] => :undo(grid.squares_where(_ => true))
-    ["undo" | "u", ..] => :undo(parse_squares(words[1..]))
+    ["pave", ..] => :work(:put(:slab), parse_squares(words[1..]))
+    ["hedge", ..] => :work(:put(:hedge), parse_squares(words[1..]))
+    ["bench", ..] => :work(:put(:bench), parse_squares(words[1..]))
+    ["bed", ..] => :work(:put(:bed), parse_squares(words[1..]))
+    ["lift", ..] => :work(:lift, parse_squares(words[1..]))
+    ["undo" | "u"] => :work(:undo, grid.squares_where(_ => true))
+    ["undo" | "u", ..] => :work(:undo, parse_squares(words[1..]))
     ["next" | "n"] => :next(1)
     ["next" | "n", count] => :next(parse_count(count))
     ["map" | "m"] => :map

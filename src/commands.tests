@@ -58,15 +58,15 @@ test "a line that's not an order is refused" {
 }
 
 test "squares come one at a time or in lines, and each is named once" {
-  expect parse("pave F7") == :rearrange(squares("f7"), :slab)
-  expect parse("hedge c1-a1 b1 z14") == :rearrange(squares("c1 b1 a1 z14"), :hedge)
-  expect parse("lift a3-c1-c3") == :rearrange(squares("a3 b2 c1 c2 c3"), none)
-  expect parse("bed a1-a1") == :rearrange(squares("a1"), :bed)
+  expect parse("pave F7") == :work(:put(:slab), squares("f7"))
+  expect parse("hedge c1-a1 b1 z14") == :work(:put(:hedge), squares("c1 b1 a1 z14"))
+  expect parse("lift a3-c1-c3") == :work(:lift, squares("a3 b2 c1 c2 c3"))
+  expect parse("bed a1-a1") == :work(:put(:bed), squares("a1"))
 }
 
 test "undo takes squares as lift does, and with none it means the whole park" {
-  expect parse("U c1-a1 b1 Z14") == :undo(squares("c1 b1 a1 z14"))
-  expect parse(each("undo", "u")) == :undo(List.filled_by(26 * 14, square => Square(square)))
+  expect parse("U c1-a1 b1 Z14") == :work(:undo, squares("c1 b1 a1 z14"))
+  expect parse(each("undo", "u")) == :work(:undo, List.filled_by(26 * 14, square => Square(square)))
 }
 
 test "squares that aren't in the park or in line are refused" {

@@ -280,9 +280,9 @@ test "surveys match the model through two and a half years of random orders" {
     month_began = copy state
     placed =
       grid.squares_where(square => state.park.layout.features[square] != plan.original[square])
-    state.rearrange(rng.sample(placed, placed.size / 3), none)
+    state.carry_out(:lift, rng.sample(placed, placed.size / 3))
     for i in 0..16 {
-      state.rearrange([rng.below(grid.area)], Item.all[i % 4]) catch _ {}
+      state.carry_out(:put(Item.all[i % 4]), [rng.below(grid.area)]) catch _ {}
     }
 
     // With this seed, the town adds two errands a year, and a lunch in the third.

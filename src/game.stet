@@ -7,7 +7,7 @@ import ./layout { Layout }
 import ./park { Day, Park }
 import ./plan { Features }
 import ./town { Numbered, Town }
-import ./works { Item, Stock }
+import ./works { Item, Job, Stock }
 
 pub const years = 5
 pub const months = 12 * years
@@ -135,66 +135,45 @@ pub fn Game.in_shed(self, item: Item) -> Int {
   @stock.in_shed(@park.layout.features, item)
 }
 
-// The keeper owns enough for this layout, and it cuts no place off.
-pub spec fn Game.allows(self, wanted: Features) -> Bool {
-  @stock.covers(wanted) and layout.is_connected(wanted)
+// These are the features that the park would have with the whole of the work done.
+spec fn Game.would_leave(self, job: Job, squares: [Square], wanted: Features) -> Bool {
+  works.is_as_ordered(@park.layout.features, wanted, job, squares, @layout_as_month_began.features)
 }
 
-pub spec fn Game.differs_only_in_layout(self, other: Game) -> Bool {
+// The keeper owns enough for this work, and it cuts no place off.
+spec fn Game.allows(self, job: Job, squares: [Square]) -> Bool {
+  any wanted: Features {
+    @would_leave(job, squares, wanted) and @stock.covers(wanted) and layout.is_connected(wanted)
+  }
+}
+
+spec fn Game.differs_only_in_layout(self, other: Game) -> Bool {
   identical(self, Game { ..other, park: @park })
     and @park.turf == other.park.turf
     and identical(@park.diary, other.park.diary)
 }
 
-// Puts an item on each square, or with none, puts the lawn back.
-pub fn Game.rearrange(edit self, squares: [Square], item: Item?) {
-  require not @is_over()
-
-  // An order that's refused changes nothing, and one that's done changes only the layout.
-  claim if fails { identical(self, old self) }
-  claim identical(self, Game { ..old self, park: @park })
-  claim @layout_as_month_began == (old self).layout_as_month_began
-  claim @park.turf == old @park.turf and identical(@park.diary, old @park.diary)
-  claim if succeeds {
-    works.is_as_ordered(old @park.layout.features, @park.layout.features, squares, item)
+// Work is done whole or refused whole. Only the layout changes, so undoing it leaves no trace.
+pub spec fn Game.is_outcome_of(self, job: Job, squares: [Square], before: Game) -> Bool {
+  if before.allows(job, squares) {
+    before.would_leave(job, squares, @park.layout.features) and @differs_only_in_layout(before)
+  } else {
+    identical(self, before)
   }
-
-  claim every wanted: Features {
-    if works.is_as_ordered(old @park.layout.features, wanted, squares, item) {
-      succeeds == (old self).allows(wanted)
-    }
-  }
-
-  @park.layout = works.rearranged(@park.layout, @stock, squares, item)
 }
 
-// Puts these squares back as they were when the month began.
-pub fn Game.undo(edit self, squares: [Square]) {
+pub fn Game.carry_out(edit self, job: Job, squares: [Square]) {
   require not @is_over()
-  spec before = old @park.layout.features
-  spec began = (old self).layout_as_month_began
-
-  // An undo that's refused changes nothing, and one that's done changes only the layout.
-  claim if fails { identical(self, old self) }
-  claim identical(self, Game { ..old self, park: @park })
-  claim @layout_as_month_began == began
-  claim @park.turf == old @park.turf and identical(@park.diary, old @park.diary)
-  claim if succeeds {
-    works.is_put_back(before, @park.layout.features, squares, began.features)
-  }
-
-  claim every wanted: Features {
-    if works.is_put_back(before, wanted, squares, began.features) {
-      succeeds == (old self).allows(wanted)
-    }
-  }
+  claim succeeds == (old self).allows(job, squares)
+  claim @is_outcome_of(job, squares, old self)
 
   // Undoing everything is never refused.
-  claim if every square in 0..grid.area { squares.has(square) } {
-    succeeds and @park.layout == began
+  claim if job == :undo and every square in 0..grid.area { squares.has(square) } {
+    succeeds and @park.layout == @layout_as_month_began
   }
 
-  @park.layout = works.restored(@park.layout, @stock, squares, @layout_as_month_began)
+  wanted = works.as_ordered(@park.layout.features, job, squares, @layout_as_month_began.features)
+  @park.layout = works.checked_layout(wanted, @stock)
 }
 
 // The days of the month that has just ended. There are none at the start of the game.

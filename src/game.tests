@@ -23,10 +23,10 @@ fn after_months(seed: u64, count: Int) -> Game {
   for turn in 0..count {
     // This covers ground that's already worn.
     if turn == 2 {
-      game.rearrange(helpers.squares("r5 s4"), :slab)
-      game.rearrange(helpers.squares("f2 g3"), :bed)
-      game.rearrange(helpers.squares("q6"), :hedge)
-      game.rearrange(helpers.squares("h4"), :bench)
+      game.carry_out(:put(:slab), helpers.squares("r5 s4"))
+      game.carry_out(:put(:bed), helpers.squares("f2 g3"))
+      game.carry_out(:put(:hedge), helpers.squares("q6"))
+      game.carry_out(:put(:bench), helpers.squares("h4"))
     }
 
     game.pass_month()
@@ -109,10 +109,10 @@ test "a month brings one delivery" {
 
 test "squares go back to how the month began, and no further" {
   var game = Game(1)
-  game.rearrange(helpers.squares("b3 c3"), :hedge)
+  game.carry_out(:put(:hedge), helpers.squares("b3 c3"))
   game.pass_month()
-  game.rearrange(helpers.squares("b3 c3 d3"), :slab)
-  game.undo(helpers.squares("b3 d3"))
+  game.carry_out(:put(:slab), helpers.squares("b3 c3 d3"))
+  game.carry_out(:undo, helpers.squares("b3 d3"))
   expect helpers.squares("b3 c3 d3").map(square => game.park.layout.features[square])
     == [:hedge, :paving, :lawn]
   expect Item.all.map(item => game.in_shed(item)) == [6, 5, 1, 4]
@@ -134,14 +134,15 @@ test "an order is refused just when a plain model says so" (seed: u32, target: P
     squares = rng.sample(beside, 3)
     choices: List<Item?> = [:hedge, :hedge, :hedge, :hedge, :slab, :bench, :bed, none]
     item = choices[rng.below(choices.size)]
+    job = if item is some(chosen) { Job.put(chosen) } else { Job.lift }
     var wanted = model
     for square in squares { wanted[square] = item?.feature else :lawn }
     is_allowed = model_has_enough(wanted) and helpers.model_is_connected(wanted)
     if is_allowed {
       model = wanted
-      expect game.rearrange(squares, item) succeeds
+      expect game.carry_out(job, squares) succeeds
     } else {
-      expect game.rearrange(squares, item) fails _
+      expect game.carry_out(job, squares) fails _
     }
 
     expect game.park.layout.features == model

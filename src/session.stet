@@ -5,10 +5,9 @@ import ./findings
 import ./game { Game }
 import ./grid { Square }
 import ./layout { CutOff }
-import ./plan { Features }
 import ./reports
 import ./verdicts
-import ./works { Item, Shortage }
+import ./works { Job, Shortage }
 
 pub type Session { game: Game, pub readonly has_quit: Bool = false }
 
@@ -33,66 +32,18 @@ pub fn Session.answer(edit self, line: Str) -> Text uses nothing {
 }
 
 fn Session.obey(edit self, command: Command) -> Text {
-  // Looking changes nothing, and nor does any order after the competition.
-  claim if command is not :rearrange(_, _) | :undo(_) | :next(_) or (old @game).is_over() {
-    identical(@game, old @game)
-  }
-
-  claim if command is :survey(_, _) { identical(self, old self) }
   claim @has_quit == (old @has_quit or command is :quit)
-  claim @game.turn
-    == if command is :next(count) {
-      min(old @game.turn + count, game.months)
-    } else {
-      old @game.turn
-    }
 
-  // An order that's allowed is done whole, and any other changes nothing.
-  claim if command is :rearrange(squares, item) and not (old @game).is_over() {
-    every wanted: Features {
-      if works.is_as_ordered(old @game.park.layout.features, wanted, squares, item) {
-        if (old @game).allows(wanted) {
-          @game.park.layout.features == wanted
-        } else {
-          identical(@game, old @game)
-        }
-      }
-    }
-  }
-
-  // So is an undo, and one of the whole park is always allowed.
-  claim if command is :undo(squares) and not (old @game).is_over() {
-    every wanted: Features {
-      if works.is_put_back(
-        old @game.park.layout.features,
-        wanted,
-        squares,
-        (old @game).layout_as_month_began.features,
-      ) {
-        if (old @game).allows(wanted) {
-          @game.park.layout.features == wanted
-        } else {
-          identical(@game, old @game)
-        }
-      }
-    }
-  }
-
-  claim if command is :undo(squares) and not (old @game).is_over() {
-    if every square in 0..grid.area { squares.has(square) } {
-      @game.park.layout == (old @game).layout_as_month_began
-    }
-  }
-
-  // Within a month only the layout changes, so putting that back leaves no trace of the work.
-  claim if command is not :next(_) {
-    @game.differs_only_in_layout(old @game)
-      and @game.layout_as_month_began == (old @game).layout_as_month_began
+  // Looking changes nothing, and nor does any order after the competition.
+  claim match command {
+    _ if (old @game).is_over() => identical(@game, old @game)
+    :work(job, squares) => @game.is_outcome_of(job, squares, old @game)
+    :next(count) => @game.turn == min(old @game.turn + count, game.months)
+    else => identical(@game, old @game)
   }
 
   match command {
-    :rearrange(squares, item) => @rearrange(squares, item)
-    :undo(squares) => @undo(squares)
+    :work(job, squares) => @carry_out(job, squares)
     :next(count) => @pass_months(count)
     :map => reports.today(@game)
     :wet_map => reports.park_map(@game, :soaked)
@@ -109,30 +60,20 @@ fn Session.obey(edit self, command: Command) -> Text {
   }
 }
 
-fn Session.rearrange(edit self, squares: [Square], item: Item?) -> Text {
+fn Session.carry_out(edit self, job: Job, squares: [Square]) -> Text {
   if @game.is_over() { return verdicts.too_late }
   before = @game.park.layout.features
-  @game.rearrange(squares, item) catch e {
+  @game.carry_out(job, squares) catch e {
     return match e {
       Shortage(short) => reports.shortage(short)
       CutOff(cut) => reports.cut_off(cut)
     }
   }
 
-  reports.work_done(before, @game.park, squares)
-}
-
-fn Session.undo(edit self, squares: [Square]) -> Text {
-  if @game.is_over() { return verdicts.too_late }
-  before = @game.park.layout.features
-  @game.undo(squares) catch e {
-    return match e {
-      Shortage(short) => reports.shortage(short)
-      CutOff(cut) => reports.cut_off(cut)
-    }
+  match job {
+    :put(_) | :lift => reports.work_done(before, @game.park, squares)
+    :undo => reports.work_undone(before, @game.park.layout.features)
   }
-
-  reports.work_undone(before, @game.park.layout.features)
 }
 
 fn Session.pass_months(edit self, count: Count) -> Text {

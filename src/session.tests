@@ -4,7 +4,7 @@ import ./helpers { symbols_in }
 import ./judging { Complaint }
 import ./maps
 import ./park { Day, Visit }
-import ./plan { Feature }
+import ./plan { Feature, Features }
 import ./visitors { Kind }
 
 test "an order is carried out, and shows on the map and in the shed" {
@@ -470,7 +470,7 @@ fn after(orders: [Str]) -> Session {
   play
 }
 
-fn Session.shed(self) -> List<Int> { Item.all.map(item => @game.in_shed(item)) }
+fn Session.shed(self) -> List<Int> { works.Item.all.map(item => @game.in_shed(item)) }
 
 fn Session.shown_on(edit self, names: Str) -> Text {
   shown = symbols_in(@answer("map"))

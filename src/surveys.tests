@@ -32,7 +32,7 @@ test "the next day's real visitors walk just where the survey said" (seed: u32) 
   var state = Game(seed), rng = random.new(seed)
   for _ in 0..rng.below(2) { state.pass_month() }
   for i in 0..16 {
-    state.rearrange([rng.below(grid.area)], Item.all[i % 4]) catch _ {}
+    state.carry_out(:put(Item.all[i % 4]), [rng.below(grid.area)]) catch _ {}
   }
 
   listed = state.town.numbered_errands_in(game.years)

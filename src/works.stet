@@ -68,79 +68,53 @@ pub fn Stock.receive(edit self, item: Item) { @owned[Int(item)] += 1 }
 
 pub data Shortage { item: Item, missing: Int }
 
-// `after` is `before` with the whole of an order carried out, and nothing else changed.
+// What an order does to each of its squares. Whatever that replaces goes back to the shed.
+pub type Job = put(Item) | lift | undo
+
+// `after` is `before` with the job done on all of these squares, and nothing else changed.
 pub spec fn is_as_ordered(
   before: Features,
   after: Features,
+  job: Job,
   squares: [Square],
-  item: Item?,
+  month_began: Features,
 ) -> Bool {
   every square in 0..grid.area {
-    after[square]
-      == if squares.has(square) and before[square] is not :tree | :pond | :place(_) {
-        item?.feature else :lawn
-      } else {
-        before[square]
-      }
-  }
-}
-
-// Puts an item on each square, or with none, puts the lawn back. Whatever it replaces goes back to
-// the shed, and squares that can't be changed are passed over.
-pub fn rearranged(before: Layout, stock: Stock, squares: [Square], item: Item?) -> Layout {
-  claim if succeeds { stock.covers(result.features) }
-  claim if succeeds {
-    is_as_ordered(before.features, result.features, squares, item)
-  }
-
-  // An order is only refused for a shortage, or for cutting a place off.
-  claim every wanted: Features {
-    if is_as_ordered(before.features, wanted, squares, item) {
-      succeeds == (stock.covers(wanted) and layout.is_connected(wanted))
+    after[square] == match job {
+      _ if not squares.has(square) => before[square]
+      :put(_) | :lift if before[square] is :tree | :pond | :place(_) => before[square]
+      :put(item) => item.feature
+      :lift => :lawn
+      :undo => month_began[square]
     }
   }
-
-  var features = before.features
-  for square in squares {
-    if can_change(features[square]) { features[square] = item?.feature else :lawn }
-  }
-
-  checked_layout(features, stock)
 }
 
-// `after` is `before` with these squares as they were earlier, and nothing else changed.
-pub spec fn is_put_back(
+// What the park would be like after an order, whether or not that's allowed.
+pub fn as_ordered(
   before: Features,
-  after: Features,
+  job: Job,
   squares: [Square],
-  earlier: Features,
-) -> Bool {
-  every square in 0..grid.area {
-    after[square] == if squares.has(square) { earlier[square] } else { before[square] }
-  }
-}
+  month_began: Features,
+) -> Features {
+  claim is_as_ordered(before, result, job, squares, month_began)
 
-// Gives each square what it had earlier. That can be refused like any other work, since what stood
-// there may now be in use elsewhere, and an old hedge may join up with new ones.
-pub fn restored(before: Layout, stock: Stock, squares: [Square], earlier: Layout) -> Layout {
-  claim if succeeds { stock.covers(result.features) }
-  claim if succeeds {
-    is_put_back(before.features, result.features, squares, earlier.features)
-  }
-
-  claim every wanted: Features {
-    if is_put_back(before.features, wanted, squares, earlier.features) {
-      succeeds == (stock.covers(wanted) and layout.is_connected(wanted))
+  var features = before
+  for square in squares {
+    features[square] = match job {
+      :put(_) | :lift if not can_change(before[square]) => before[square]
+      :put(item) => item.feature
+      :lift => :lawn
+      :undo => month_began[square]
     }
   }
 
-  var features = before.features
-  for square in squares { features[square] = earlier.features[square] }
-  checked_layout(features, stock)
+  features
 }
 
-// Refuses work that takes more than the keeper owns, or cuts a place off.
-fn checked_layout(features: Features, stock: Stock) -> Layout {
+// Refuses work that takes more than the keeper owns, or cuts a place off. Even an undo can, since
+// what stood on a square may now be in use elsewhere, and an old hedge may join up with new ones.
+pub fn checked_layout(features: Features, stock: Stock) -> Layout {
   claim succeeds == (stock.covers(features) and layout.is_connected(features))
   claim if succeeds { result.features == features }
 
