@@ -1,32 +1,23 @@
 import random
-import ./helpers { at, symbols_in }
+import ./helpers { after, at, symbols_in }
 import ./park { Day, Park }
 import ./reports
-import ./session { Session }
 import ./visitors { Kind, Manners, Visitor }
-import ./works { Item }
 import ./calendar { Weather }
 import ./errands { Errand, Outing }
 import ./grid { Square }
 import ./plan
 
-fn after(orders: [Str]) -> Session {
-  var play = Session(1)
-  for order in orders { _ = play.answer(order) }
-  play
-}
-
 // The squares that a map marks with @, with + and with -.
-fn marks_in(shown: Str) -> List<List<Int>> {
+fn marks_in(shown: Str) -> List<List<Square>> {
   symbols = symbols_in(shown)
-  everywhere = List.filled_by(symbols.size, square => square)
-  ["@", "+", "-"].map(mark => everywhere.filter(square => symbols[square].starts_with(mark)))
+  ["@", "+", "-"].map(mark => grid.squares_where(square => symbols[square].starts_with(mark)))
 }
 
 // The same, from squares and lines that are named as in an order.
-fn marks(both: Str = "", only_now: Str = "", only_then: Str = "") -> List<List<Int>> {
+fn marks(both: Str = "", only_now: Str = "", only_then: Str = "") -> List<List<Square>> {
   [both, only_now, only_then].map(names => {
-    var named = List<Int>()
+    var named = List<Square>()
     for word in names.words() {
       (from, to) = word.cut('-')
       line = grid.line_between(at(from), at(to else from)) else panic("not a line")
@@ -281,9 +272,7 @@ test "surveys match the model through two and a half years of random orders" {
     placed =
       grid.squares_where(square => state.park.layout.features[square] != plan.original[square])
     state.carry_out(:lift, rng.sample(placed, placed.size / 3))
-    for i in 0..16 {
-      state.carry_out(:put(Item.all[i % 4]), [rng.below(grid.area)]) catch _ {}
-    }
+    helpers.place_at_random(edit state, edit rng)
 
     // With this seed, the town adds two errands a year, and a lunch in the third.
     open = List.filled_by(10 + 2 * (turn / 12), i => i + 1)

@@ -127,9 +127,7 @@ fn model_has_enough(features: Features) -> Bool {
 test "an order is refused just when a plain model says so" (seed: u32, target: Place) {
   set_time_limit(120s)
   var game = Game(1), rng = random.new(seed), model = plan.original
-  beside = List
-    .filled_by(grid.area, square => Square(square))
-    .filter(square => grid.are_neighbors(square, target.square()))
+  beside = grid.squares_where(square => grid.are_neighbors(square, target.square()))
   for _ in 0..12 {
     squares = rng.sample(beside, 3)
     choices: List<Item?> = [:hedge, :hedge, :hedge, :hedge, :slab, :bench, :bed, none]

@@ -1,6 +1,12 @@
 // Helpers that the tests of several modules share.
+import random { Rng }
+import ./errands { Outing }
+import ./game { Game }
 import ./grid { Square }
 import ./plan { Feature, Features }
+import ./session { Session }
+import ./visitors { Kind, Manners, Visitor }
+import ./works { Item }
 
 pub fn at(name: Str) -> Square { grid.parse_square(name) else panic("not a square") }
 
@@ -11,6 +17,24 @@ pub fn park_with(feature: Feature, names: Str) -> Features {
   var features = plan.original
   for square in squares(names) { features[square] = feature }
   features
+}
+
+pub fn outing(kind: Kind, stops: Str, manners: Manners = :polite) -> Outing {
+  Outing { visitor: Visitor { kind, manners }, stops: squares(stops), seat: none }
+}
+
+// Tries four of each item on random squares, and lets some be refused.
+pub fn place_at_random(edit state: Game, edit rng: Rng) {
+  for i in 0..16 {
+    state.carry_out(:put(Item.all[i % 4]), [rng.below(grid.area)]) catch _ {}
+  }
+}
+
+// A new game, after the player has typed these lines.
+pub fn after(orders: [Str], seed: u64 = 1) -> Session {
+  var play = Session(seed)
+  for order in orders { _ = play.answer(order) }
+  play
 }
 
 fn rows_in(printed: Str) -> List<Text> {

@@ -1,13 +1,9 @@
 import ./calendar { Weather }
 import ./errands { Outing }
-import ./helpers { at, park_with, squares }
+import ./helpers { at, outing, park_with, squares }
 import ./layout { Layout }
 import ./plan { Feature }
-import ./visitors { Kind, Visitor }
-
-fn outing(kind: Kind, stops: Str) -> Outing {
-  Outing { visitor: Visitor { kind, manners: :polite }, stops: squares(stops), seat: none }
-}
+import ./visitors { Kind }
 
 // A park with this feature on the named squares, after one dry day.
 fn after_a_day(feature: Feature, names: Str, outings: [Outing]) -> Park {

@@ -1,28 +1,18 @@
-import ./helpers { at, park_with, squares }
-import ./visitors { Kind, Visitor }
+import ./helpers { at, outing, park_with, squares }
+import ./visitors { Kind }
 
 // Three people of one kind walk between the stops, on a day when nothing grows.
 fn cross(edit park: Park, kind: Kind, stops: Str, wetness: Wetness, days: Int) {
-  visitor = Visitor { kind, manners: :careless }
-  outings = List.filled(3, Outing { visitor, stops: squares(stops), seat: none })
+  outings = List.filled(3, outing(kind, stops, :careless))
   for _ in 0..days {
     park.pass_day(:january, Weather { is_raining: false, wetness }, outings)
   }
 }
 
-fn worn_squares(park: Park) -> List<Square> {
-  var worn = List<Square>()
-  for square, wear in park.turf.wear {
-    if wear > 0 { worn.push(square) }
-  }
-
-  worn
-}
-
 test "in dry weather, a trail stays one square wide and wears bare" {
   var park = Park()
   cross(edit park, :commuter, "e3 j3", :dry, 70)
-  expect worn_squares(park) == squares("e3 f3 g3 h3 i3 j3")
+  expect grid.squares_where(square => park.turf.wear[square] > 0) == squares("e3 f3 g3 h3 i3 j3")
   expect park.ground(:dry).surfaces[at("g3")] == :bare
 }
 
@@ -57,6 +47,6 @@ test "every leg of an errand wears the lawn, and a stop on the way is trodden tw
   var park = Park()
   cross(edit park, :commuter, "e3 g3 g5 i5", :dry, 1)
   walked = squares("e3 f3 g3 g4 g5 h5 i5")
-  expect worn_squares(park) == walked
+  expect grid.squares_where(square => park.turf.wear[square] > 0) == walked
   expect walked.map(square => park.turf.wear[square]) == [9, 9, 18, 9, 18, 9, 9]
 }

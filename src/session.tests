@@ -1,6 +1,6 @@
 import random
 import ./calendar { Wetness }
-import ./helpers { symbols_in }
+import ./helpers { after, symbols_in }
 import ./judging { Complaint }
 import ./maps
 import ./park { Day, Visit }
@@ -123,8 +123,7 @@ test "a visitor is followed over the ground as they found it" {
 }
 
 test "a scrupulous commuter climbs over a bench, when that's easier than the flowers" {
-  var play = Session(1)
-  for order in ["hedge w1", "bed v2 u2", "bench u1", "next"] { _ = play.answer(order) }
+  var play = after(["hedge w1", "bed v2 u2", "bench u1", "next"])
   followed = play.answer("follow commuter 1")
   expect followed.contains(
     " a scrupulous commuter (@) on dry ground.\nTerrace Gate > Station Gate\n"
@@ -175,19 +174,13 @@ test "the judges give no marks until a month has passed" {
   _ = play.answer("next 12")
   expect play.answer("judges").contains("\n  Total    13/100\nMedals: ")
 
-  var busy = Session(1)
-  _ = busy.answer("bed c6")
+  var busy = after(["bed c6"])
   expect busy.answer("judges") == unopened
 }
 
 // July to September, with something of each kind, and beds where the children will trample them.
 fn after_a_summer(seed: u64) -> Session {
-  var play = Session(seed)
-  for order in ["bed d1 d2 e2 f2", "next 2", "bed f1", "hedge q6", "bench n12", "pave t3", "next"] {
-    _ = play.answer(order)
-  }
-
-  play
+  after(["bed d1 d2 e2 f2", "next 2", "bed f1", "hedge q6", "bench n12", "pave t3", "next"], seed)
 }
 
 fn squares_walked(visit: Visit) -> Set<Square> { Set.of(visit.legs.flat_map(leg => leg)) }
@@ -297,8 +290,7 @@ test "follow shows each of last month's visitors in turn, with the whole of thei
 }
 
 test "a month's summary counts that month's rain, visitors and complaints" {
-  var play = Session(1)
-  _ = play.answer("next 3")
+  var play = after(["next 3"])
   summary = play.answer("next")
   lines = summary.lines()
   days = play.game.park.diary[92..]
@@ -326,8 +318,7 @@ test "the judges give their trial marks even in a June that the keeper hurries p
 }
 
 test "the README's sample is printed just as it's shown there" {
-  var play = Session(1)
-  for order in ["next 3", "pave q6-u2", "bed b6-e6"] { _ = play.answer(order) }
+  var play = after(["next 3", "pave q6-u2", "bed b6-e6"])
   sample = """
     October, year 1: 5 rainy days, 423 commuters, 62 joggers, 134 children.
       Complaints: muddy shoes 1, the long way round 7, no bench 49.
@@ -399,8 +390,7 @@ fn too_worn(names: Str) -> Text {
 }
 
 test "beds on worn lawn are planted with a warning, but not those on lawn that's only flattened" {
-  var play = Session(1)
-  _ = play.answer("next")
+  var play = after(["next"])
   expect play.answer("bed t3 g3 s4") == "Changed 3 squares.\n{too_worn("t3 s4")}"
   shown = symbols_in(play.answer("map"))
   expect helpers.squares("t3 g3 s4").map(square => shown[square]) == ["xx", "**", "xx"]
@@ -408,15 +398,13 @@ test "beds on worn lawn are planted with a warning, but not those on lawn that's
 }
 
 test "the warning comes under what was passed over" {
-  var play = Session(1)
-  _ = play.answer("next")
+  var play = after(["next"])
   expect play.answer("bed u2-v1")
     == "Changed 1 square. Passed over v1: gates, landmarks, trees and the pond stay.\n{too_worn("u2")}"
 }
 
 test "an order that's refused has no warning" {
-  var play = Session(1)
-  _ = play.answer("next")
+  var play = after(["next"])
   expect play.answer("bed q6-u2") == "Refused: you're 1 bed short."
 }
 
@@ -431,43 +419,32 @@ test "the warning is the same on soaked ground, and counts wear that was hidden"
 }
 
 test "the warning names each bed once, in the order given" {
-  var play = Session(1)
-  _ = play.answer("next")
+  var play = after(["next"])
   expect play.answer("bed s4 r5-u2 t3") == "Changed 4 squares.\n{too_worn("s4 r5 t3 u2")}"
 }
 
 // The orders share a few squares, mostly worn, so that they cover and uncover each other's work.
 test "an order warns of just those beds that it makes the map show as trampled" (seed: u32) {
   set_time_limit(120s)
-  var play = Session(seed), rng = random.new(seed)
-  _ = play.answer("next")
-  everywhere = List.filled_by(grid.area, square => Square(square))
-  worn = everywhere.filter(square => play.game.park.turf.wear[square] > 0)
-  plot = rng.sample(worn, 6) + rng.sample(everywhere, 1)
+  var play = after(["next"], seed), rng = random.new(seed)
+  worn = grid.squares_where(square => play.game.park.turf.wear[square] > 0)
+  plot = rng.sample(worn, 6) + rng.sample(grid.squares_where(_ => true), 1)
   for _ in 0..12 {
     verbs = ["bed", "bed", "bed", "pave", "hedge", "bench", "lift"]
     ordered = List.filled_by(rng.between(1, 4), _ => plot[rng.below(plot.size)])
     order = "{verbs[rng.below(verbs.size)]} {ordered.map(grid.name_of).join(" ")}"
     before = symbols_in(play.answer("map"))
     reply = play.answer(order)
-    after = symbols_in(play.answer("map"))
+    now = symbols_in(play.answer("map"))
 
     var names = List<Text>()
     for square in ordered {
-      if before[square] != "xx" and after[square] == "xx" {
-        names.push_unique(grid.name_of(square))
-      }
+      if before[square] != "xx" and now[square] == "xx" { names.push_unique(grid.name_of(square)) }
     }
 
     warning = if names.is_empty() { "" } else { "\n{too_worn(names.join(" "))}" }
     expect reply == reply.lines()[0] + warning
   }
-}
-
-fn after(orders: [Str]) -> Session {
-  var play = Session(1)
-  for order in orders { _ = play.answer(order) }
-  play
 }
 
 fn Session.shed(self) -> List<Int> { works.Item.all.map(item => @game.in_shed(item)) }
@@ -491,12 +468,12 @@ test "a stray q changes nothing, and says how to quit" {
 }
 
 test "help lists undo" {
-  var play = after([])
+  var play = Session(1)
   expect play.answer("help").contains("\nundo [SQUARES] ")
 }
 
 test "undo puts every square back, and a second one doesn't bring the work back" {
-  var play = after(["pave q6-u2", "hedge j13-o13", "bed b6-e6"]), fresh = after([])
+  var play = after(["pave q6-u2", "hedge j13-o13", "bed b6-e6"]), fresh = Session(1)
   for reply in ["Put back 15 squares.", "Nothing to undo."] {
     expect play.answer("undo") == reply
     expect play.answer("map") == fresh.answer("map") and play.shed() == [6, 6, 1, 4]

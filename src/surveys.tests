@@ -2,7 +2,6 @@ import random
 import ./game { Game }
 import ./helpers { at, park_with, squares }
 import ./plan
-import ./works { Item }
 
 fn sent_on(errand: Errand, layout: Layout, wetness: Wetness) -> List<Outing> {
   survey = Survey.of(layout, Turf(), wetness, [Numbered { number: 1, errand }])
@@ -31,9 +30,7 @@ test "the next day's real visitors walk just where the survey said" (seed: u32) 
   set_time_limit(120s)
   var state = Game(seed), rng = random.new(seed)
   for _ in 0..rng.below(2) { state.pass_month() }
-  for i in 0..16 {
-    state.carry_out(:put(Item.all[i % 4]), [rng.below(grid.area)]) catch _ {}
-  }
+  helpers.place_at_random(edit state, edit rng)
 
   listed = state.town.numbered_errands_in(game.years)
   layout = state.park.layout
