@@ -5,54 +5,17 @@ import ./errands { Errand, Stop }
 import ./footfall
 import ./game { Game, Turn }
 import ./grid { Square, names_of }
+import ./judging { Complaint }
 import ./layout { CutOff }
 import ./maps
 import ./park { Day, Park, Visit }
 import ./plan { Features }
+import ./replies/judges_report
+import ./replies/timing
 import ./town { Development, Numbered }
 import ./turf { Surface }
-import ./verdicts { nobody_yet }
 import ./visitors { Kind }
 import ./works { Item, Shortage }
-
-pub const welcome = """
-  KEEP OFF THE GRASS
-
-  You are the new park keeper. The garden competition is in five years, and the
-  last keeper's paths go everywhere except where people want to go.
-  Type help for the orders, or next to watch a month go by.
-  """
-
-pub const help = """
-  pave SQUARES        lay slabs, which never wear
-  hedge SQUARES       plant hedges, which nobody can cross
-  bench SQUARES       set benches, which keep picnickers off the lawn. A bench
-                      seats one person a day, and people pick any free one
-                      within reach, however far off.
-  bed SQUARES         plant flower beds, which grown-ups walk around only while
-                      they're in flower
-  lift SQUARES        put things back in the shed, to use again
-                      SQUARES are like f7, or lines like f7-k7 or f7-k7-m9
-  undo [SQUARES]      put every square, or just these, back as this month began
-  next [N]            let a month go by, or N months
-  map                 the park today
-  map wet             the park as it would be after rain
-  paths [WHO] [all]   where people walked last month, or in all your time
-  follow WHO [N]      the route of last month's first such visitor, or the Nth
-                      WHO is commuters, joggers or children
-  survey [wet] [WHO or N]
-                      where people would walk on dry or soaked ground, and what
-                      this month's orders change. N is a number from errands
-  errands             who is going where, and what the town has planned
-  judges              the marks that you would get, and what they are for
-  quit                hand in your keys
-
-  Gates: Sc School, St Station, Ca Canal, Ma Market, Ch Chapel, Te Terrace.
-  Landmarks: Fo fountain, Ba bandstand, Pl playground, Ki kiosk.
-  They must all stay within reach of each other.
-  """
-
-pub fn date(turn: Turn) -> Text { "{game.month_of(turn).title}, year {game.year_of(turn)}" }
 
 pub fn park_map(state: Game, wetness: Wetness) -> Text {
   maps.ground_map(state.park.layout.features, state.park.ground(wetness))
@@ -63,9 +26,9 @@ pub fn today(state: Game) -> Text {
 }
 
 pub fn paths(state: Game, kind: Kind?, period: Period) -> Text {
-  if state.turn == 0 { return nobody_yet }
+  if state.turn == 0 { return timing.nobody_yet }
   (days, when) = match period {
-    :last_month => (state.last_month(), "in {date(state.turn - 1)}")
+    :last_month => (state.last_month(), "in {timing.date(state.turn - 1)}")
     :all_time => (state.park.diary[..], "since you came")
   }
 
@@ -77,14 +40,14 @@ pub fn paths(state: Game, kind: Kind?, period: Period) -> Text {
 
 // Shows the route of last month's visitor of this kind and number.
 pub fn follow(state: Game, kind: Kind, number: Count) -> Text {
-  if state.turn == 0 { return nobody_yet }
+  if state.turn == 0 { return timing.nobody_yet }
   var seen = 0
   for index, day in state.last_month() {
     for visit in day.visits {
       if not footfall.is_of(visit, kind) { continue }
       seen += 1
       if seen == number {
-        return journey("{index + 1} {date(state.turn - 1)}", day, visit)
+        return journey("{index + 1} {timing.date(state.turn - 1)}", day, visit)
       }
     }
   }
@@ -118,7 +81,7 @@ fn stop_title(day: Day, square: Square) -> Text {
 pub fn month_end(state: Game, has_map: Bool) -> Text {
   var lines: List<Text> = [last_month(state)]
   if has_map { lines.push("\n{today(state)}") }
-  if state.turn % 12 == 0 { lines.push("\n{verdicts.verdict(state)}") }
+  if state.turn % 12 == 0 { lines.push("\n{judges_report.verdict(state)}") }
   if not state.is_over() { lines.push(news(state)) }
   lines.join("\n")
 }
@@ -132,7 +95,17 @@ fn last_month(state: Game) -> Text {
   })
 
   rain = days.count(day => day.weather.is_raining).with_noun("rainy day", "rainy days")
-  "{date(state.turn - 1)}: {rain}, {crowds.join(", ")}.\n  {verdicts.complaints(days)}"
+  "{timing.date(state.turn - 1)}: {rain}, {crowds.join(", ")}.\n  {complaints(days)}"
+}
+
+fn complaints(days: [Day]) -> Text {
+  heard = Complaint.all.filter_map(complaint => {
+    count =
+      days.sum(day => day.visits.count(visit => judging.complains(day.ground, visit, complaint)))
+    if count > 0 { some("{complaint.title} {count}") } else { none }
+  })
+
+  if heard.is_empty() { "No complaints." } else { "Complaints: {heard.join(", ")}." }
 }
 
 pub fn shed(state: Game) -> Text {

@@ -1,23 +1,27 @@
 // Answers each line that the player types. This uses no ports, so a game depends only on its
 // seed and its orders.
 import ./commands { Command, Count, Unclear }
-import ./findings
 import ./game { Game }
 import ./grid { Square }
 import ./layout { CutOff }
+import ./replies/instructions
+import ./replies/judges_report
+import ./replies/survey_report
+import ./replies/timing
 import ./reports
-import ./verdicts
 import ./works { Job, Shortage }
 
 pub type Session { game: Game, pub readonly has_quit: Bool = false }
 
 pub fn Session.new(seed: u64) -> Session uses nothing { Session { game: Game(seed) } }
 
-pub fn Session.opening(self) -> Text uses nothing { "{reports.welcome}\n\n{reports.today(@game)}" }
+pub fn Session.opening(self) -> Text uses nothing {
+  "{instructions.welcome}\n\n{reports.today(@game)}"
+}
 
 pub fn Session.prompt(self) -> Text uses nothing {
   if @game.is_over() { return "-- The five years are up --" }
-  "-- {reports.date(@game.turn)} of {game.years} -- Shed: {reports.shed(@game)} --"
+  "-- {timing.date(@game.turn)} of {game.years} -- Shed: {reports.shed(@game)} --"
 }
 
 // The line's only word is quit, in either case.
@@ -49,10 +53,10 @@ fn Session.obey(edit self, command: Command) -> Text {
     :wet_map => reports.park_map(@game, :soaked)
     :paths(kind, period) => reports.paths(@game, kind, period)
     :follow(kind, number) => reports.follow(@game, kind, number)
-    :survey(wetness, selection) => findings.report(@game, wetness, selection)
+    :survey(wetness, selection) => survey_report.report(@game, wetness, selection)
     :errands => reports.errand_list(@game)
-    :judges => "{verdicts.verdict(@game)}\n\n{verdicts.criteria}"
-    :help => reports.help
+    :judges => "{judges_report.verdict(@game)}\n\n{judges_report.criteria}"
+    :help => instructions.help
     :quit => {
       @has_quit = true
       "You hang up the keys."
@@ -61,7 +65,7 @@ fn Session.obey(edit self, command: Command) -> Text {
 }
 
 fn Session.carry_out(edit self, job: Job, squares: [Square]) -> Text {
-  if @game.is_over() { return verdicts.too_late }
+  if @game.is_over() { return timing.too_late }
   before = @game.park.layout.features
   @game.carry_out(job, squares) catch e {
     return match e {
@@ -80,7 +84,7 @@ fn Session.pass_months(edit self, count: Count) -> Text {
   claim @game.turn == min(old @game.turn + count, game.months)
   claim if (old @game).is_over() { identical(@game, old @game) }
 
-  if @game.is_over() { return verdicts.too_late }
+  if @game.is_over() { return timing.too_late }
   var accounts = List<Text>()
   while accounts.size < count and not @game.is_over() {
     @game.pass_month()

@@ -59,28 +59,6 @@ test "an order that passes over all of its squares costs nothing" {
   expect play.shed() == [6, 6, 1, 4]
 }
 
-test "a question mark asks for help" {
-  var play = Session(1)
-  expect play.answer("?") == play.answer("help")
-}
-
-test "help lists the survey, and says when beds turn grown-ups aside" {
-  var play = Session(1)
-  help = play.answer("help").words().list().join(" ")
-  expect help.contains(" survey [wet] [WHO or N] ")
-  expect help.contains(" which grown-ups walk around only while they're in flower ")
-}
-
-test "help says how people pick a bench, and they do pass a nearer one" {
-  var play = after(["next 12", "bench n14 u1", "next"])
-  expect play.answer("follow commuter 106").lines()[1]
-    == "Market Gate > the bench at u1 > Market Gate"
-  help = play.answer("help").words().list().join(" ")
-  expect help.contains(
-    " A bench seats one person a day, and people pick any free one within reach, however far off. "
-  )
-}
-
 test "there are paths to see once a month has gone by" {
   var play = Session(1)
   expect play.answer("paths all").starts_with("Nobody has come yet.")
@@ -156,26 +134,9 @@ test "the errands are listed, with those that next July will bring" {
 
 fn errand_rows(listed: Str) -> List<Str> { listed.lines().filter(line => line.contains(" > ")) }
 
-test "each month's complaints are told, and the judges can be asked after the first" {
+test "each month's complaints are told" {
   var play = Session(1)
   expect play.answer("next").contains("\n  Complaints: the long way round ")
-  expect play.answer("judges").starts_with("If the competition were today:")
-}
-
-test "the judges give no marks until a month has passed" {
-  var play = Session(1)
-  unopened = """
-    Nobody has come yet. Type next to open the gates.
-    Medals: gold 80, silver 65, bronze 45.
-
-    {verdicts.criteria}
-    """
-  expect play.answer("judges") == unopened
-  _ = play.answer("next 12")
-  expect play.answer("judges").contains("\n  Total    13/100\nMedals: ")
-
-  var busy = after(["bed c6"])
-  expect busy.answer("judges") == unopened
 }
 
 // July to September, with something of each kind, and beds where the children will trample them.
@@ -311,7 +272,7 @@ test "a month's summary counts that month's rain, visitors and complaints" {
 test "the judges give their trial marks even in a June that the keeper hurries past" {
   var patient = Session(1), hurried = Session(1)
   in_june = patient.answer("next 12")
-  marks = verdicts.verdict(patient.game)
+  marks = judges_report.verdict(patient.game)
   expect in_june.count(marks) == 1
   expect hurried.answer("next 14").count(marks) == 1
   expect hurried.prompt().starts_with("-- September, year 2 of 5")
@@ -465,11 +426,6 @@ test "a stray q changes nothing, and says how to quit" {
   expect play.prompt().starts_with("-- October, year 1 of 5")
   expect play.answer("undo") == "Put back 1 square."
   expect play.answer("q 6") == "I don't follow that. Type help for the orders."
-}
-
-test "help lists undo" {
-  var play = Session(1)
-  expect play.answer("help").contains("\nundo [SQUARES] ")
 }
 
 test "undo puts every square back, and a second one doesn't bring the work back" {

@@ -1,12 +1,13 @@
 import random
-import ./helpers { after, at, symbols_in }
-import ./park { Day, Park }
-import ./reports
-import ./visitors { Kind, Manners, Visitor }
-import ./calendar { Weather }
-import ./errands { Errand, Outing }
-import ./grid { Square }
-import ./plan
+import ../calendar { Weather }
+import ../errands { Errand, Outing }
+import ../grid { Square }
+import ../helpers { after, at, symbols_in }
+import ../park { Day, Park }
+import ../plan
+import ../reports
+import ../session { Session }
+import ../visitors { Kind, Manners, Visitor }
 
 // The squares that a map marks with @, with + and with -.
 fn marks_in(shown: Str) -> List<List<Square>> {
@@ -31,7 +32,7 @@ fn marks(both: Str = "", only_now: Str = "", only_then: Str = "") -> List<List<S
 fn shows_no_change(shown: Str) -> Bool { marks_in(shown)[1..].all(marked => marked.is_empty()) }
 
 test "a survey marks the squares that an errand's walkers cross" {
-  var play = after([])
+  var play = Session(1)
   shown = play.answer("survey 8")
   expect shown.starts_with("Where people would walk on dry ground:\n")
   expect marks_in(shown) == marks(both: "f2 g3 h4 i5 j6 k7 l7 n7-q7 r8 s9 s11 r12 n13-q13")
@@ -39,7 +40,7 @@ test "a survey marks the squares that an errand's walkers cross" {
 }
 
 test "a survey's key gives its marks, and then every symbol of the ground" {
-  var play = after([])
+  var play = Session(1)
   expect helpers.key_in(play.answer("survey 7")) == """
     @  walked either way
     +  only since orders
@@ -59,7 +60,7 @@ test "a survey's key gives its marks, and then every symbol of the ground" {
 }
 
 test "any errand on the list can be surveyed, even next July's, and no other" {
-  var play = after([])
+  var play = Session(1)
   expect marks_in(play.answer("survey 12")) == marks(both: "d2 c3 d3 b4 d4 b5 d5 b6 d6 b7 c7")
   for number in ["13", "99999999999999999999"] {
     expect play.answer("survey {number}")
@@ -92,7 +93,7 @@ test "a hedge's effect shows as a change until the month is over" {
 }
 
 test "a game with surveys goes on just as one without" {
-  var curious = after([]), plain = after([])
+  var curious = Session(1), plain = Session(1)
   for order in ["next 12", "judges", "hedge q6", "next", "paths all", "follow child 9", "map wet"] {
     for survey in ["survey", "survey wet", "survey 11"] { _ = curious.answer(survey) }
     reply = curious.answer(order)
@@ -115,7 +116,7 @@ test "each errand with a complaint gets a line, which names the mud that it cros
 }
 
 test "a lunch has walks to survey only if there's a bench and the ground is dry" {
-  var play = after([])
+  var play = Session(1)
   unseated = play.answer("survey 5")
   expect marks_in(unseated) == marks() and under_map(unseated) == "No walks to survey."
 

@@ -1,17 +1,17 @@
-// Makes the survey that the keeper asked for, and says what it found.
-import ./calendar { Wetness }
-import ./commands { Selection }
-import ./game { Game }
-import ./grid { names_of }
-import ./judging { Complaint }
-import ./maps
-import ./surveys { Survey, Trial }
-import ./town { Numbered }
-import ./verdicts
-import ./visitors { Ground }
+// Answers `survey`: makes the one that the keeper asked for, and says what it found.
+import ../calendar { Wetness }
+import ../commands { Selection }
+import ../game { Game }
+import ../grid { names_of }
+import ../judging { Complaint }
+import ../maps
+import ../surveys { Survey, Trial }
+import ../town { Numbered }
+import ../visitors { Ground }
+import ./timing
 
 pub fn report(state: Game, wetness: Wetness, selection: Selection) -> Text {
-  if state.is_over() { return verdicts.too_late }
+  if state.is_over() { return timing.too_late }
   chosen = selected_errands(state, selection)
   if selection is :numbered(digits) and chosen.is_empty() {
     return "There's no errand {digits}. Type errands for the list."

@@ -1,24 +1,11 @@
-// Puts the public's complaints and the judges' marks into words.
-import ./game { Game }
-import ./judging { Complaint, Inspection, Medal }
-import ./park { Day }
-
-pub fn complaints(days: [Day]) -> Text {
-  heard = Complaint.all.filter_map(complaint => {
-    count =
-      days.sum(day => day.visits.count(visit => judging.complains(day.ground, visit, complaint)))
-    if count > 0 { some("{complaint.title} {count}") } else { none }
-  })
-
-  if heard.is_empty() { "No complaints." } else { "Complaints: {heard.join(", ")}." }
-}
-
-pub const nobody_yet = "Nobody has come yet. Type next to open the gates."
-pub const too_late = "The competition is over."
+// Answers `judges`, and gives the judges' marks each June.
+import ../game { Game }
+import ../judging { Inspection, Medal }
+import ./timing
 
 // The result once the five years are up, and until then how the park would do today.
 pub fn verdict(state: Game) -> Text {
-  if state.turn == 0 { return "{nobody_yet}\n{medals()}" }
+  if state.turn == 0 { return "{timing.nobody_yet}\n{medals()}" }
   inspection = judging.inspect(state.park)
   medal = judging.medal_for(inspection.total())
   if state.is_over() {
