@@ -8,10 +8,11 @@ import ./replies/instructions
 import ./replies/judges_report
 import ./replies/survey_report
 import ./replies/timing
+import ./replies/work_report
 import ./reports
 import ./works { Job, Shortage }
 
-pub type Session { game: Game, pub readonly has_quit: Bool = false }
+pub type Session { pub readonly game: Game, pub readonly has_quit: Bool = false }
 
 pub fn Session.new(seed: u64) -> Session uses nothing { Session { game: Game(seed) } }
 
@@ -69,14 +70,14 @@ fn Session.carry_out(edit self, job: Job, squares: [Square]) -> Text {
   before = @game.park.layout.features
   @game.carry_out(job, squares) catch e {
     return match e {
-      Shortage(short) => reports.shortage(short)
-      CutOff(cut) => reports.cut_off(cut)
+      Shortage(short) => work_report.shortage(short)
+      CutOff(cut) => work_report.cut_off(cut)
     }
   }
 
   match job {
-    :put(_) | :lift => reports.work_done(before, @game.park, squares)
-    :undo => reports.work_undone(before, @game.park.layout.features)
+    :put(_) | :lift => work_report.done(before, @game.park, squares)
+    :undo => work_report.undone(before, @game.park.layout.features)
   }
 }
 
