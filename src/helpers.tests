@@ -3,6 +3,7 @@ import random { Rng }
 import ./errands { Outing }
 import ./game { Game }
 import ./grid { Square }
+import ./park { Visit }
 import ./plan { Feature, Features }
 import ./session { Session }
 import ./visitors { Kind, Manners, Visitor }
@@ -36,6 +37,13 @@ pub fn after(orders: [Str], seed: u64 = 1) -> Session {
   for order in orders { _ = play.answer(order) }
   play
 }
+
+// July to September, with something of each kind, and beds where the children will trample them.
+pub fn after_a_summer(seed: u64) -> Session {
+  after(["bed d1 d2 e2 f2", "next 2", "bed f1", "hedge q6", "bench n12", "pave t3", "next"], seed)
+}
+
+pub fn squares_walked(visit: Visit) -> Set<Square> { Set.of(visit.legs.flat_map(leg => leg)) }
 
 fn rows_in(printed: Str) -> List<Text> {
   List.filled_by(14, row => {

@@ -1,84 +1,20 @@
 // What the game tells the keeper.
-import ./calendar { Wetness }
-import ./commands { Count, Period }
 import ./errands { Errand, Stop }
-import ./footfall
 import ./game { Game, Turn }
-import ./grid { Square }
+import ./grid
 import ./judging { Complaint }
-import ./maps
-import ./park { Day, Visit }
+import ./park { Day }
 import ./replies/judges_report
+import ./replies/map_report
 import ./replies/timing
 import ./town { Development, Numbered }
-import ./turf { Surface }
 import ./visitors { Kind }
 import ./works { Item }
-
-pub fn park_map(state: Game, wetness: Wetness) -> Text {
-  maps.ground_map(state.park.layout.features, state.park.ground(wetness))
-}
-
-pub fn today(state: Game) -> Text {
-  "{park_map(state, state.weather.wetness)}\nThe ground is {state.weather.wetness.name}."
-}
-
-pub fn paths(state: Game, kind: Kind?, period: Period) -> Text {
-  if state.turn == 0 { return timing.nobody_yet }
-  (days, when) = match period {
-    :last_month => (state.last_month(), "in {timing.date(state.turn - 1)}")
-    :all_time => (state.park.diary[..], "since you came")
-  }
-
-  ground = state.park.ground(state.weather.wetness)
-  counts = footfall.count(days, kind)
-  map = maps.footfall_map(state.park.layout.features, ground, counts, days.size)
-  "Where {kind?.plural else "people"} walked {when}:\n{map}"
-}
-
-// Shows the route of last month's visitor of this kind and number.
-pub fn follow(state: Game, kind: Kind, number: Count) -> Text {
-  if state.turn == 0 { return timing.nobody_yet }
-  var seen = 0
-  for index, day in state.last_month() {
-    for visit in day.visits {
-      if not footfall.is_of(visit, kind) { continue }
-      seen += 1
-      if seen == number {
-        return journey("{index + 1} {timing.date(state.turn - 1)}", day, visit)
-      }
-    }
-  }
-
-  "Only {seen.with_noun(kind.name, kind.plural)} came last month."
-}
-
-fn journey(when: Str, day: Day, visit: Visit) -> Text {
-  visitor = visit.outing.visitor
-  stops = visit.outing.stops.map(square => stop_title(day, square)).join(" > ")
-  efforts = walked_surfaces.map(surface => "{surface.name} {visitor.effort(surface)}").join(", ")
-  [
-    "{when}: a {visitor.manners.name} {visitor.kind.name} (@) on {day.weather.wetness.name} ground.",
-    stops,
-    maps.route_map(day, visit),
-    "Effort: {efforts}.",
-  ].join("\n")
-}
-
-const walked_surfaces: List<Surface> = [:paving, :bare, :thin, :flattened, :grass, :mud, :flowers]
-
-fn stop_title(day: Day, square: Square) -> Text {
-  match day.layout.features[square] {
-    :place(place) => place.title
-    :bench => "the bench at {grid.name_of(square)}"
-    else => "the lawn at {grid.name_of(square)}"
-  }
-}
 
 // All that the keeper is told as one month ends and the next begins. The judges call each June.
 pub fn month_end(state: Game, has_map: Bool) -> Text {
   var lines: List<Text> = [last_month(state)]
-  if has_map { lines.push("\n{today(state)}") }
+  if has_map { lines.push("\n{map_report.today(state)}") }
   if state.turn % 12 == 0 { lines.push("\n{judges_report.verdict(state)}") }
   if not state.is_over() { lines.push(news(state)) }
   lines.join("\n")

@@ -6,8 +6,10 @@ import ./grid { Square }
 import ./layout { CutOff }
 import ./replies/instructions
 import ./replies/judges_report
+import ./replies/map_report
 import ./replies/survey_report
 import ./replies/timing
+import ./replies/visitor_report
 import ./replies/work_report
 import ./reports
 import ./works { Job, Shortage }
@@ -17,7 +19,7 @@ pub type Session { pub readonly game: Game, pub readonly has_quit: Bool = false 
 pub fn Session.new(seed: u64) -> Session uses nothing { Session { game: Game(seed) } }
 
 pub fn Session.opening(self) -> Text uses nothing {
-  "{instructions.welcome}\n\n{reports.today(@game)}"
+  "{instructions.welcome}\n\n{map_report.today(@game)}"
 }
 
 pub fn Session.prompt(self) -> Text uses nothing {
@@ -50,10 +52,10 @@ fn Session.obey(edit self, command: Command) -> Text {
   match command {
     :work(job, squares) => @carry_out(job, squares)
     :next(count) => @pass_months(count)
-    :map => reports.today(@game)
-    :wet_map => reports.park_map(@game, :soaked)
-    :paths(kind, period) => reports.paths(@game, kind, period)
-    :follow(kind, number) => reports.follow(@game, kind, number)
+    :map => map_report.today(@game)
+    :wet_map => map_report.park_map(@game, :soaked)
+    :paths(kind, period) => map_report.paths(@game, kind, period)
+    :follow(kind, number) => visitor_report.follow(@game, kind, number)
     :survey(wetness, selection) => survey_report.report(@game, wetness, selection)
     :errands => reports.errand_list(@game)
     :judges => "{judges_report.verdict(@game)}\n\n{judges_report.criteria}"

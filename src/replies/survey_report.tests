@@ -5,9 +5,9 @@ import ../grid { Square }
 import ../helpers { after, at, symbols_in }
 import ../park { Day, Park }
 import ../plan
-import ../reports
 import ../session { Session }
 import ../visitors { Kind, Manners, Visitor }
+import ./map_report
 
 // The squares that a map marks with @, with + and with -.
 fn marks_in(shown: Str) -> List<List<Square>> {
@@ -288,7 +288,7 @@ test "surveys match the model through two and a half years of random orders" {
     ]
     for (selection, numbers) in choices {
       shown = report(state, wetness, selection)
-      map = reports.park_map(state, wetness)
+      map = map_report.park_map(state, wetness)
       now = rehearse(state, wetness, numbers)
       expect symbols_in(shown) == model_map(map, now, rehearse(month_began, wetness, numbers))
 
