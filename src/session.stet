@@ -4,15 +4,16 @@ import ./commands { Command, Count, Unclear }
 import ./game { Game }
 import ./grid { Square }
 import ./layout { CutOff }
+import ./replies/errand_report
 import ./replies/instructions
 import ./replies/judges_report
 import ./replies/map_report
+import ./replies/month_report
 import ./replies/survey_report
 import ./replies/timing
 import ./replies/visitor_report
 import ./replies/work_report
-import ./reports
-import ./works { Job, Shortage }
+import ./works { Item, Job, Shortage }
 
 pub type Session { pub readonly game: Game, pub readonly has_quit: Bool = false }
 
@@ -24,7 +25,8 @@ pub fn Session.opening(self) -> Text uses nothing {
 
 pub fn Session.prompt(self) -> Text uses nothing {
   if @game.is_over() { return "-- The five years are up --" }
-  "-- {timing.date(@game.turn)} of {game.years} -- Shed: {reports.shed(@game)} --"
+  shed = Item.all.map(item => @game.in_shed(item).with_noun(item.one, item.many)).join(", ")
+  "-- {timing.date(@game.turn)} of {game.years} -- Shed: {shed} --"
 }
 
 // The line's only word is quit, in either case.
@@ -57,7 +59,7 @@ fn Session.obey(edit self, command: Command) -> Text {
     :paths(kind, period) => map_report.paths(@game, kind, period)
     :follow(kind, number) => visitor_report.follow(@game, kind, number)
     :survey(wetness, selection) => survey_report.report(@game, wetness, selection)
-    :errands => reports.errand_list(@game)
+    :errands => errand_report.errand_list(@game)
     :judges => "{judges_report.verdict(@game)}\n\n{judges_report.criteria}"
     :help => instructions.help
     :quit => {
@@ -92,7 +94,7 @@ fn Session.pass_months(edit self, count: Count) -> Text {
   while accounts.size < count and not @game.is_over() {
     @game.pass_month()
     is_last = accounts.size + 1 == count or @game.is_over()
-    accounts.push(reports.month_end(@game, has_map: is_last))
+    accounts.push(month_report.month_end(@game, has_map: is_last))
   }
 
   accounts.join("\n\n")

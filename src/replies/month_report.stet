@@ -1,19 +1,17 @@
-// What the game tells the keeper.
-import ./errands { Errand, Stop }
-import ./game { Game, Turn }
-import ./grid
-import ./judging { Complaint }
-import ./park { Day }
-import ./replies/judges_report
-import ./replies/map_report
-import ./replies/timing
-import ./town { Development, Numbered }
-import ./visitors { Kind }
-import ./works { Item }
+// Answers `next`: sums up each month that passes, and gives the news of the one that begins.
+import ../game { Game }
+import ../judging { Complaint }
+import ../park { Day }
+import ../town { Development }
+import ../visitors { Kind }
+import ../works
+import ./judges_report
+import ./map_report
+import ./timing
 
 // All that the keeper is told as one month ends and the next begins. The judges call each June.
 pub fn month_end(state: Game, has_map: Bool) -> Text {
-  var lines: List<Text> = [last_month(state)]
+  var lines: List<Text> = [summary(state)]
   if has_map { lines.push("\n{map_report.today(state)}") }
   if state.turn % 12 == 0 { lines.push("\n{judges_report.verdict(state)}") }
   if not state.is_over() { lines.push(news(state)) }
@@ -21,7 +19,7 @@ pub fn month_end(state: Game, has_map: Bool) -> Text {
 }
 
 // Sums up the month that has just ended.
-fn last_month(state: Game) -> Text {
+fn summary(state: Game) -> Text {
   days = state.last_month()
   crowds = Kind.all.map(kind => {
     count = days.sum(day => day.visits.count(visit => visit.outing.visitor.kind == kind))
@@ -42,10 +40,6 @@ fn complaints(days: [Day]) -> Text {
   if heard.is_empty() { "No complaints." } else { "Complaints: {heard.join(", ")}." }
 }
 
-pub fn shed(state: Game) -> Text {
-  Item.all.map(item => state.in_shed(item).with_noun(item.one, item.many)).join(", ")
-}
-
 // What the keeper hears at the start of a month.
 fn news(state: Game) -> Text {
   month = game.month_of(state.turn)
@@ -62,32 +56,7 @@ fn news(state: Game) -> Text {
 }
 
 // What opens next July, if that's before the competition.
-fn planned(state: Game) -> Development? {
+pub fn planned(state: Game) -> Development? {
   year = game.year_of(state.turn)
   if year < game.years { state.town.opening_in(year + 1) } else { none }
-}
-
-pub fn errand_list(state: Game) -> Text {
-  open = state.open_errands()
-  current = "The most people a day, on weekdays/at weekends:\n{errand_table(open)}"
-  coming = planned(state) else return current
-  added = errand_table(state.announced_errands()[open.size..])
-  "{current}\n\nNext July, the town opens {coming.title}:\n{added}"
-}
-
-fn errand_table(rows: [Numbered]) -> Text {
-  rows.map(row => errand_row(row.number, row.errand)).join("\n")
-}
-
-fn errand_row(number: Int, errand: Errand) -> Text {
-  label = "{number}."
-  stops = errand.stops.map(stop => stop_name(stop)).join(" > ")
-  "{label.pad_end(3)}  {errand.weekday}/{errand.weekend} {errand.kind.plural.pad_end(9)}  {stops}"
-}
-
-fn stop_name(stop: Stop) -> Text {
-  match stop {
-    :at(place) => "{place.name} {grid.name_of(place.square())}"
-    :seat => "lunch on a bench, or the lawn"
-  }
 }
