@@ -6,7 +6,7 @@ import ./grid { Square }
 import ./layout { Layout }
 import ./park { Day, Park }
 import ./plan { Features }
-import ./town { Numbered, Town }
+import ./town { Development, Numbered, Town }
 import ./works { Item, Job, Stock }
 
 pub const years = 5
@@ -72,7 +72,7 @@ pub fn Game.new(seed: u64) -> Game {
   weather = Weather { is_raining: false, wetness: :dry }
   fresh = Park()
   var rng = random.new(seed)
-  planned = Town(edit rng)
+  planned = Town(edit rng, years)
   stock = Stock(fresh.layout.features)
   Game {
     park: fresh,
@@ -119,14 +119,11 @@ pub fn Game.pass_month(edit self) {
 }
 
 // The errands that people run this month, or after the competition, those of the last month.
-pub fn Game.open_errands(self) -> List<Numbered> {
-  @town.numbered_errands_in(min(year_of(@turn), years))
-}
+pub fn Game.open_errands(self) -> List<Numbered> { @town.numbered_errands_in(year_of(@turn)) }
 
-// The open errands, and then next July's, if that's before the competition.
-pub fn Game.announced_errands(self) -> List<Numbered> {
-  @town.numbered_errands_in(min(year_of(@turn) + 1, years))
-}
+// What the town opens next July, and the errands that it will bring.
+pub fn Game.planned(self) -> Development? { @town.opening_in(year_of(@turn) + 1) }
+pub fn Game.planned_errands(self) -> List<Numbered> { @town.errands_added_in(year_of(@turn) + 1) }
 
 pub fn Game.in_shed(self, item: Item) -> Int {
   claim result >= 0

@@ -9,8 +9,8 @@ import ./turf { Turf }
 import ./visitors { Ground, Manners, Visitor }
 import ./judging
 
-// An errand, and the walks of everyone who was sent on it.
-pub data Trial { number: Int, errand: Errand, walks: List<Visit> }
+// A row of the errand list, and the walks of everyone who was sent on it.
+pub data Trial { row: Numbered, walks: List<Visit> }
 
 pub fn Trial.crosses(self, square: Square) -> Bool { @walks.any(walk => walk.crosses(square)) }
 
@@ -51,9 +51,8 @@ pub fn Survey.of(layout: Layout, turf: Turf, wetness: Wetness, chosen: [Numbered
   // No errand is left out, and nor is anyone who was sent on it.
   claim result.trials.size == chosen.size
   claim every i, trial in result.trials {
-    trial.number == chosen[i].number
-      and trial.errand == chosen[i].errand
-      and trial.walks.map(walk => walk.outing) == outings_on(trial.errand, layout, wetness)
+    trial.row == chosen[i]
+      and trial.walks.map(walk => walk.outing) == outings_on(trial.row.errand, layout, wetness)
   }
 
   ground = park.ground_of(layout, turf, wetness)
@@ -66,7 +65,7 @@ fn trial_of(row: Numbered, layout: Layout, wetness: Wetness, ground: Ground) -> 
   claim every walk in result.walks { walk.goes_its_own_way(ground) }
 
   walks = park.visits_of(outings_on(row.errand, layout, wetness), layout, ground)
-  Trial { number: row.number, errand: row.errand, walks }
+  Trial { row, walks }
 }
 
 // Nobody eats out on wet ground, and picnics on the lawn are left out.
@@ -106,7 +105,7 @@ pub fn Survey.crosses(self, square: Square) -> Bool { @trials.any(trial => trial
 
 // The most people who come for lunch on any one day.
 pub fn Survey.most_lunches(self) -> Int {
-  lunches = @trials.map(trial => trial.errand).filter(errand => errand.is_lunch())
+  lunches = @trials.map(trial => trial.row.errand).filter(errand => errand.is_lunch())
   max(lunches.sum(lunch => Int(lunch.weekday)), lunches.sum(lunch => Int(lunch.weekend)))
 }
 
@@ -125,8 +124,8 @@ spec fn steps_beside(walk: Visit, bed: Square) -> Bool {
 }
 
 spec fn Trial.people_beside(self, bed: Square) -> Int {
-  if @errand.stops.has(:seat) { return 0 }
-  @errand.weekday * @walks.count(walk => steps_beside(walk, bed)) / 4
+  if @row.errand.stops.has(:seat) { return 0 }
+  @row.errand.weekday * @walks.count(walk => steps_beside(walk, bed)) / 4
 }
 
 pub fn Survey.unadmired_beds(self) -> List<Square> {
@@ -146,9 +145,9 @@ fn Survey.passers_by(self, bed: Square) -> Int {
 
   var count = 0
   for trial in @trials {
-    if trial.errand.is_lunch() { continue }
+    if trial.row.errand.is_lunch() { continue }
     walkers = trial.walks.count(walk => walk.passes(bed))
-    count += trial.errand.weekday * walkers / Manners.all.size
+    count += trial.row.errand.weekday * walkers / Manners.all.size
   }
 
   count

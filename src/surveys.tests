@@ -100,7 +100,7 @@ test "a bed that isn't named is admired on at least a quarter of real dry weekda
   }
 
   layout = Layout.of(features)
-  listed = town.Town(edit rng).errands_in(rng.between(1, game.years))
+  listed = town.Town(edit rng, game.years).errands_in(rng.between(1, game.years))
   survey = dry_survey(layout, listed)
   named = survey.unadmired_beds()
   trusted = plots[benches..].filter(bed => not named.has(bed))

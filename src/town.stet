@@ -34,10 +34,11 @@ pub fn Development.errands(self) -> List<Errand> {
 // The developments in the order that they open, one a year from the second year on.
 pub type Town { developments: List<Development> }
 
-pub fn Town.new(edit rng: Rng) -> Town {
+// The town only plans for the years of the game, so nothing is announced for after the competition.
+pub fn Town.new(edit rng: Rng, years: Int) -> Town {
   var developments = copy Development.all[..]
   rng.shuffle(edit developments)
-  Town { developments }
+  Town { developments: developments.first_items(years - 1) }
 }
 
 pub fn Town.opening_in(self, year: Int) -> Development? { @developments.get(year - 2) }
@@ -48,8 +49,17 @@ pub fn Town.errands_in(self, year: Int) -> List<Errand> {
 
 pub data Numbered { number: Int, errand: Errand }
 
+fn numbered(listed: [Errand], first: Int) -> List<Numbered> {
+  List.filled_by(listed.size, i => Numbered { number: first + i, errand: listed[i] })
+}
+
 // Each year's errands begin with the last year's, so an errand keeps its number all game.
 pub fn Town.numbered_errands_in(self, year: Int) -> List<Numbered> {
-  listed = @errands_in(year)
-  List.filled_by(listed.size, i => Numbered { number: i + 1, errand: listed[i] })
+  numbered(@errands_in(year), first: 1)
+}
+
+// The errands that this year's development brings, which are numbered on from the last year's.
+pub fn Town.errands_added_in(self, year: Int) -> List<Numbered> {
+  opened = @opening_in(year) else return []
+  numbered(opened.errands(), first: @errands_in(year - 1).size + 1)
 }

@@ -3,14 +3,11 @@ import ../errands { Errand, Stop }
 import ../game { Game }
 import ../grid
 import ../town { Numbered }
-import ./month_report
 
 pub fn errand_list(state: Game) -> Text {
-  open = state.open_errands()
-  current = "The most people a day, on weekdays/at weekends:\n{errand_table(open)}"
-  coming = month_report.planned(state) else return current
-  added = errand_table(state.announced_errands()[open.size..])
-  "{current}\n\nNext July, the town opens {coming.title}:\n{added}"
+  current = "The most people a day, on weekdays/at weekends:\n{errand_table(state.open_errands())}"
+  coming = state.planned() else return current
+  "{current}\n\nNext July, the town opens {coming.title}:\n{errand_table(state.planned_errands())}"
 }
 
 fn errand_table(rows: [Numbered]) -> Text {

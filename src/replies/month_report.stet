@@ -2,7 +2,6 @@
 import ../game { Game }
 import ../judging { Complaint }
 import ../park { Day }
-import ../town { Development }
 import ../visitors { Kind }
 import ../works
 import ./judges_report
@@ -48,15 +47,9 @@ fn news(state: Game) -> Text {
     lines.push("The town has opened {opened.title}. Type errands for details.")
   }
 
-  if month == :april and planned(state) is some(coming) {
+  if month == :april and state.planned() is some(coming) {
     lines.push("In July, the town opens {coming.title}. Type errands for details.")
   }
 
   lines.join("\n")
-}
-
-// What opens next July, if that's before the competition.
-pub fn planned(state: Game) -> Development? {
-  year = game.year_of(state.turn)
-  if year < game.years { state.town.opening_in(year + 1) } else { none }
 }

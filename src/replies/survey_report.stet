@@ -29,7 +29,8 @@ fn selected_errands(state: Game, selection: Selection) -> List<Numbered> {
   match selection {
     :all_open => state.open_errands()
     :of_kind(kind) => state.open_errands().filter(row => row.errand.kind == kind)
-    :numbered(digits) => state.announced_errands().filter(row => "{row.number}" == digits)
+    :numbered(digits) =>
+      (state.open_errands() + state.planned_errands()).filter(row => "{row.number}" == digits)
   }
 }
 
@@ -47,7 +48,7 @@ fn errand_line(ground: Ground, trial: Trial) -> Text? {
   }
 
   if tally(ground, trial, :detour) is some(detours) { parts.push(detours) }
-  if parts.is_empty() { none } else { "Errand {trial.number}: {parts.join(", ")}." }
+  if parts.is_empty() { none } else { "Errand {trial.row.number}: {parts.join(", ")}." }
 }
 
 fn tally(ground: Ground, trial: Trial, complaint: Complaint) -> Text? {
