@@ -31,22 +31,17 @@ fn lawn_symbol(surface: Surface) -> Str {
   }
 }
 
-const ground_key = [
-  ".  grass",
-  ",, flattened",
-  ":: thin",
-  "== bare",
-  "%% mud",
-  "",
-  "[] paving",
-  "## hedge",
-  "TT bench",
-  "** flowers",
-  "xx trampled bed",
-  "",
-  "&& tree",
-  "~~ pond",
-]
+// A mark takes the first of a square's two characters, so that half of the square still shows. A
+// place keeps its name.
+fn marked(feature: Feature, surface: Surface, mark: Char?) -> Text {
+  plain = symbol_of(feature, surface)
+  if mark is some(first) and feature is not :place(_) { "{first}{plain[1..]}" } else { plain }
+}
+
+const lawn_key: List<Str> = [".  grass", ",, flattened", ":: thin", "== bare", "%% mud"]
+const works_key: List<Str> = ["[] paving", "## hedge", "TT bench", "** flowers", "xx trampled bed"]
+const scenery_key: List<Str> = ["&& tree", "~~ pond"]
+const ground_key: List<Str> = lawn_key + [""] + works_key + [""] + scenery_key
 
 // Draws each square inside the railings, with the column letters above and below, and a line of
 // the key beside each row.
@@ -105,21 +100,21 @@ fn footfall_symbol(feature: Feature, surface: Surface, count: Int, days: Int) ->
     else => true
   }
 
-  plain = if feature == :lawn { ". " } else { symbol_of(feature, surface) }
-  if count == 0 or feature is :place(_) { return plain }
-  "{daily_mark(count, days)}{plain[1..]}"
+  // The lawn's wear isn't drawn, so that the marks stand out.
+  marked(feature, if feature == :lawn { :grass } else { surface }, daily_mark(count, days))
 }
 
 // From one person a day to just under ten, the mark is the nearest digit.
-fn daily_mark(count: Int, days: Int) -> Text {
+fn daily_mark(count: Int, days: Int) -> Char? {
+  if count == 0 { return none }
   match count / days {
-    0 => "'"
-    1..=9 => "{min((2 * count + days) / (2 * days), 9)}"
-    else => "+"
+    0 => '\''
+    1..=9 => Char(u8('0') + u8(min((2 * count + days) / (2 * days), 9)))
+    else => '+'
   }
 }
 
-// Draws one visitor's route over the ground as they found it. Half of each square still shows.
+// Draws one visitor's route over the ground as they found it.
 pub fn route_map(day: Day, visit: Visit) -> Text {
   framed(ground_key, square => route_symbol(day, visit, square))
 }
@@ -130,28 +125,19 @@ fn route_symbol(day: Day, visit: Visit, square: Square) -> Text {
   claim (result[0] == '@')
     == (day.layout.features[square] is not :place(_) and any leg in visit.legs { leg.has(square) })
 
-  feature = day.layout.features[square]
-  plain = symbol_of(feature, day.ground.surfaces[square])
-  if visit.crosses(square) and feature is not :place(_) { "@{plain[1..]}" } else { plain }
+  mark: Char? = if visit.crosses(square) { '@' } else { none }
+  marked(day.layout.features[square], day.ground.surfaces[square], mark)
 }
 
-// There are only as many lines for a key as the park has rows.
-const survey_key = [
+const changes_key: List<Str> = [
   "@  walked either way",
   "+  only since orders",
   "-  only before them",
-  ".  grass",
-  ",, flattened",
-  ":: thin",
-  "== bare",
-  "%% mud",
-  "[] paving",
-  "## hedge",
-  "TT bench",
-  "** flowers",
-  "xx trampled bed",
-  "&& tree  ~~ pond",
 ]
+
+// There are only as many lines for a key as the park has rows, so the scenery shares the last.
+const scenery_line = scenery_key.join("  ")
+const survey_key: List<Str> = changes_key + lawn_key + works_key + [scenery_line]
 
 // Draws the park as it is now, and how its walks differ from those of an earlier survey.
 pub fn survey_map(now: Survey, earlier: Survey) -> Text {
@@ -168,11 +154,8 @@ fn survey_symbol(now: Survey, earlier: Survey, square: Square) -> Text {
   claim (result[0] == '+') == (can_mark and is_walked and not was_walked)
   claim (result[0] == '-') == (can_mark and was_walked and not is_walked)
 
-  feature = now.layout.features[square]
-  plain = symbol_of(feature, now.ground.surfaces[square])
-  if feature is :place(_) { return plain }
-  mark = survey_mark(now.crosses(square), earlier.crosses(square)) else return plain
-  "{mark}{plain[1..]}"
+  mark = survey_mark(now.crosses(square), earlier.crosses(square))
+  marked(now.layout.features[square], now.ground.surfaces[square], mark)
 }
 
 table survey_mark(is_walked: Bool, was_walked: Bool) -> Char? {
