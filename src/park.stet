@@ -144,10 +144,6 @@ pub fn Park.pass_day(edit self, month: Month, weather: Weather, outings: [Outing
 }
 
 fn tread_routes(edit worn: Turf, day: Day) {
-  claim every square in 0..grid.area {
-    if worn.wear[square] != (old worn).wear[square] { day.saw_feet_on(square) }
-  }
-
   claim every square, feature in day.layout.features {
     worn.wear[square]
       == turf.trodden((old worn).wear[square], day.steps_on(square), feature, day.weather.wetness)

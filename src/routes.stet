@@ -132,6 +132,8 @@ pub fn easiest_route(open: Open, efforts: Efforts, from: Square, to: Square) -> 
   route
 }
 
+// Efforts that are the same on every square, for a search that only asks whether there's a way.
+// Visitor.efforts also starts from these, and then overwrites them all.
 pub const level: Efforts = [1; grid.area]
 
 // For each square, whether there's any way from it to the goal.

@@ -113,6 +113,8 @@ pub fn Survey.trodden_beds(self) -> List<Square> {
   grid.squares_where(bed => @ground.surfaces[bed] == :flowers and @crosses(bed))
 }
 
+// This has its own idea of neighbors on purpose. If it called Visit.passes or grid.are_neighbors,
+// as the code does, a slip there would change the claims too.
 spec fn steps_beside(walk: Visit, bed: Square) -> Bool {
   any leg in walk.legs {
     any step in leg {
@@ -123,12 +125,15 @@ spec fn steps_beside(walk: Visit, bed: Square) -> Bool {
   }
 }
 
+// The rule shares an errand's people among 4 walkers. Like the test for a lunch, that's written out
+// here and not taken from the code, so that a slip in the code breaks the proof.
 spec fn Trial.people_beside(self, bed: Square) -> Int {
   if @row.errand.stops.has(:seat) { return 0 }
   @row.errand.weekday * @walks.count(walk => steps_beside(walk, bed)) / 4
 }
 
 pub fn Survey.unadmired_beds(self) -> List<Square> {
+  // The 3 is written out on purpose, so that a slip in admirers_needed breaks the proof.
   claim every bed, surface in @ground.surfaces {
     result.has(bed) == (surface == :flowers and @trials.sum(trial => trial.people_beside(bed)) < 3)
   }
