@@ -61,6 +61,10 @@ test "the README's sample is printed just as it's shown there" {
        +----------------------------------------------------+
         a b c d e f g h i j k l m n o p q r s t u v w x y z
     The ground is dry.
+    The council has sent another hedge.
+
+    -- November, year 1 of 5 -- Shed: 3 slabs, 7 hedges, 1 bench, 1 bed --
     """
-  expect play.answer("next") == "{sample}\nThe council has sent another hedge."
+  reply = play.answer("next")
+  expect "{reply}\n\n{play.prompt()}" == sample
 }
