@@ -21,73 +21,65 @@ None.
     began.
 12. `undo` never changes the wear or the date, and `undo SQUARES` changes no square that I didn't name.
 13. Plain `survey` says that too few would pass exactly those beds in flower whose count of passers-by,
-    as below, is under 3.
+    as README.md gives it, is under 3.
 14. No line that I type makes the program quit, except `quit` in full.
 
 ## Other rules that a player would notice
-- A year runs from July to June, and the judges give trial marks each June before the last.
-- `next N` tells all that N single months would, news and trial marks included, but draws only the
-  last map.
-- People step in eight directions, but not diagonally past the corner of a hedge, a tree or the pond.
-- Beds and benches put people off but don't block them, so they never count as a fence.
-- Lawn and benches may be hedged off.
-- A picnic spot, like any stop partway through an errand, is trodden twice, since people linger there.
-- Everyone finds the ground as it was in the morning. The day's wear shows the next day.
-- Wet lawn wears faster than dry, and a flower bed faster still. A bed that's worn thin is trampled,
-  and is walked like worn lawn until it recovers. The map shows it as `xx` even when it's mud.
-- Planting clears no wear, even wear that a slab, a bench or a hedge was hiding. The order is still
-  done, and a line under the reply names its new beds that show as `xx`, once each, in the order
-  given. The weather makes no difference, and a refused order has no such line.
+These are the ones that neither SPEC.md nor README.md gives.
+
+### The ground
+- Wet lawn wears faster than dry, and a flower bed faster still. A picnic spot, like any stop partway
+  through an errand, is trodden twice, since people linger there.
 - Bare lawn is mud when the ground is damp or soaked, and thin lawn when it's soaked.
 - Grass mends fastest in spring, and not at all in December or January, or under a slab or a bench.
-  Covering a worn patch hides it, but the wear is still there when the cover is lifted.
+  Covering a worn patch only hides it.
+- A bed that's worn thin is trampled, and is walked like worn lawn until it recovers. The map shows it
+  as `xx` even when it's mud.
+
+### The keeper's work
 - The shed starts with 6 slabs, 6 hedges, 1 bench and 4 beds. One more thing comes each month: in a
-  year, 6 slabs, 3 beds, 2 hedges and a bench.
-- An order is done whole or refused whole. Whatever it replaces goes back to the shed, and it passes
-  over gates, landmarks, trees and the pond. No work can be done after the competition.
+  year, 6 slabs, 3 beds, 2 hedges and a bench. An undo leaves this month's delivery in the shed.
+- Placing and lifting pass over gates, landmarks, trees and the pond.
+- Beds and benches put people off but don't block them, so they never count as a fence. Lawn and
+  benches may be hedged off.
+- The warning about trampled beds is a line under the reply, which names each once, in the order given.
+  The beds are still planted. A refused order has no warning, and nor does putting a bed back.
 - `undo` counts each square that it changes, once, and says nothing of the others. With none to put
-  back, it says "Nothing to undo." This month's delivery stays in the shed.
-- `undo SQUARES` is judged by the park that it would leave, so one named square can supply another.
-  It's refused whole if that would leave the shed short or cut a place off. If it's short of several
-  things, the reply names the first in the shed's order.
-- Putting back a trampled bed gives no warning, since it isn't being planted.
-- `undo` works before the first month. After the last it gets "The competition is over.", unless its
-  squares are badly written, which is told first, as for `lift`.
-- People only eat out when the ground is dry. Each picks any free bench within reach, however far off,
-  or else a spot on the lawn. A bench seats one person a day.
-- Rain keeps about half the joggers and children at home. The keeper's work never changes who comes.
-- Each July after the first, the town opens something that adds errands. The seed decides the order.
+  back, it says "Nothing to undo."
+- `undo SQUARES` is judged by the park that it would leave, so one named square can supply another. If
+  it's short of several things, the reply names the first in the shed's order.
+
+### The visitors and the judges
+- People only eat out when the ground is dry, and with no free bench they pick a spot on the lawn.
+- Rain keeps about half the joggers and children at home.
+- Each July after the first, the town opens something that adds errands, in an order that the seed
+  decides. They're numbered on from the ten everyday ones, as they're announced.
 - Grown-ups complain of stepping in mud, and of finding no bench. Commuters and children complain of
   a walk that's over a quarter longer than it would be in an empty field.
-- The lawn is judged as it looks on the day, so dressing it up in the last June is fair.
-- The judges round averages down, so 15.9 beds admired a day count as 15.
-- Until a month has passed, `judges` says that nobody has come in place of giving marks. It still
-  lists the medals, and says what the marks are for.
+- The lawn is judged as it looks on the day, so dressing it up in the last June is fair. The judges
+  round averages down, so 15.9 beds admired a day count as 15.
 - `paths` draws past walks over today's layout, so a new hedge can carry a mark. From one person a
   day to just under ten, the mark is the nearest digit.
-- `errands` lists its rows by number: the ten everyday ones, and then the town's as they're announced.
-  An errand keeps its number all game.
-- A survey sends one walker of each manners on every errand that's open this month, weekday or
-  weekend, on dry or soaked ground whatever today's weather. A lunch errand sends four to each bench
-  within reach and back, none when it's wet, and none to the lawn.
+
+### Surveys
+- A survey takes weekday and weekend errands alike, and ignores today's weather. A lunch errand sends
+  four walkers to each bench within reach and back, and none when it's wet.
 - Next July's errands are only surveyed by number. Any number higher than `errands` shows gets just
-  "There's no errand N. Type errands for the list." Surveys work before the first month. After the
-  last, a survey gets "The competition is over.", however high its number.
-- A survey of errand 0, or of both a kind and a number, is refused as unclear.
-- A survey's map compares its walks with the same survey of the park as the month began, with the
-  benches that were within reach then. Gates and landmarks keep their names. All that's under the map
-  is about the park as it stands, so a map with `-` on it can still have "No walks to survey."
-- Surveyed walkers mind mud and detours as real visitors do. Each errand with a complaint gets a line
-  that counts them and names every muddy square that they cross, including a muddy `xx`.
+  "There's no errand N. Type errands for the list." A survey of errand 0, or of both a kind and a
+  number, is refused as unclear.
+- The earlier walks on a survey's map go to the benches that were within reach as the month began. All
+  that's under the map is about the park as it stands, so a map with `-` on it can still have
+  "No walks to survey."
+- Each errand with a complaint gets a line that counts its walkers who would complain, as real visitors
+  do, and names every muddy square that they cross, including a muddy `xx`. A survey's lists name each
+  square once, row by row from the top, left to right.
 - Only plain `survey` tells of benches and beds. Lunches are the open lunch errands' people on a
   weekday or a weekend day, whichever is more. Only beds in flower are named. One is trodden if any
-  walk crosses it, even a lunch walk. A bed can be on both lists.
-- To count a bed's passers-by, a survey takes each open errand but a lunch. It multiplies the errand's
-  weekday people by how many of its four walkers step on any of the bed's eight neighbors, divides by
-  4 and rounds down. Then it adds those up. A walker counts once, however often they pass.
-- A survey's lists name each square once, row by row from the top, left to right.
-- Orders may be in either case, and `undo`, `next`, `map`, `paths`, `follow`, `survey`, `errands`
-  and `judges` may be cut to their first letter. Blank lines are ignored, and the end of input ends
-  the game.
-- `q` alone, at any time, changes nothing and gets just "Type quit in full to end the game. Nothing is
-  saved."
+  walk crosses it, even a lunch walk, and it can be on both lists.
+
+### Too early, too late and blank
+- `undo` and `survey` work before the first month. `judges` then says that nobody has come in place of
+  giving marks, but still lists the medals and says what the marks are for.
+- After the last month, work, `undo` and `survey` get "The competition is over.", however high the
+  survey's number. Badly written squares are told of first.
+- A blank line gets no reply.

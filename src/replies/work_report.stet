@@ -1,4 +1,4 @@
-// Says what came of placing, lifting or undoing, or why it was refused.
+// Answers `pave`, `hedge`, `bench`, `bed`, `lift` and `undo`: says what was done, or why it wasn't.
 import ../calendar { Wetness }
 import ../grid { Square, names_of }
 import ../layout { CutOff }
