@@ -32,8 +32,8 @@ fn lawn_symbol(surface: Surface) -> Str {
 }
 
 // A mark takes the first of a square's two characters, so that half of the square still shows. A
-// place keeps its name.
-fn marked(feature: Feature, surface: Surface, mark: Char?) -> Text {
+// place keeps its name. This is inline because it's called for every square of a map.
+inline fn marked(feature: Feature, surface: Surface, mark: Char?) -> Text {
   plain = symbol_of(feature, surface)
   if mark is some(first) and feature is not :place(_) { "{first}{plain[1..]}" } else { plain }
 }
